@@ -1,0 +1,15 @@
+# Notes
+
+## Open questions about the spec
+- **May a pack wait on a table between two actors?** The spec says that swaps happen only while both are offstage, so for now it may not. Both are offstage from when it starts to come off one until it's on the other. A table would sometimes cover more lines.
+- **Where does an actor enter?** The spec only has letters for exits. A bar may begin with a letter too. Without one, the actor enters where they last left. A first entrance with no letter could be on either side, so it's allowed the time to cross.
+- **Who goes without when the packs run out?** Every speaking appearance counts the same, and length breaks ties. There's no way to favor a lead.
+- **How large is the crew?** The spec doesn't say, so any number of swaps may go on at once.
+
+## Rules that must always hold
+1. No microphone is on two actors at once.
+2. A swap happens only while both actors are offstage. A silent appearance counts as onstage.
+3. Every handover allows the stated changing time, and the crossing time if the pack changes wings.
+4. Every speaking appearance has a microphone from entrance to exit, or is listed at the top of the plan.
+5. The plan uses no more packs than the theater has, and nobody wears two at once.
+6. Nobody goes without a microphone needlessly. If the search couldn't make sure of that, the plan says so.
