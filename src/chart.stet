@@ -1,0 +1,83 @@
+// Reads a chart. README.md describes the format.
+
+import unicode
+import ./clock { Seconds }
+import ./mistakes { Mistake, Problem, Setting }
+import ./show { Block, Scene, Show, Timing }
+
+// What has been read so far.
+type Reader { settings: Map<Setting, Size> = Map(), blocks: List<Block> = [] }
+
+pub fn parse(chart: [u8]) -> Show {
+  var reader = Reader {}
+  without_mark = chart.strip_prefix("\u{feff}") else chart
+  for index, line in without_mark.split('\n').list() {
+    reader.read_line(line) catch problem { fail Mistake.at_line(index + 1, problem) }
+  }
+
+  reader.finish()
+}
+
+fn Reader.read_line(edit self, bytes: [u8]) {
+  if bytes.trim().is_empty() or bytes.trim().starts_with("#") { return }
+
+  line = bytes.trim_end().utf8() else fail Problem.not_utf8
+  if line.has('\t') { fail Problem.tab }
+  if line.chars.any(char => char.is_unsafe_to_print()) { fail Problem.control_character }
+
+  (name, some(rest)) = line.cut('|') else return @read_setting(line)
+  cells = rest.strip_suffix("|") else fail Problem.unclosed_row
+  if not name.is_blank() { fail Problem.unknown_line }
+  @read_headings(cells.split('|').list())
+}
+
+fn Reader.read_setting(edit self, line: Str) {
+  (name, some(text)) = line.cut(':') else fail Problem.unknown_line
+  setting = Setting.from_name(name.trim().lower_ascii()) else fail Problem.unknown_line
+  if @settings.has(setting) { fail Problem.repeated_setting(setting) }
+  @settings[setting] = parse_value(setting, text.trim()) else fail Problem.bad_setting(setting)
+}
+
+fn parse_value(setting: Setting, text: Str) -> Size? {
+  match setting {
+    :packs => Size.of(try text.parse_digits(10))
+    :change | :cross => try clock.parse_length(text)
+  }
+}
+
+// A row of headings begins a block, which carries on from where the last one ended.
+fn Reader.read_headings(edit self, headings: [Str]) {
+  var scenes = List<Scene>(), starts: Seconds = 0, first_column: Size = 0
+  if @blocks.last() is some(block) and block.scenes.last() is some(previous) {
+    starts = previous.ends
+    first_column = previous.first_column + previous.width
+  }
+
+  for heading in headings {
+    (name, length) = parse_heading(heading) else fail Problem.bad_heading(heading.trim())
+    ends = Seconds.of(starts + length) else fail Problem.show_too_long
+    width = unicode.display_width(heading)
+    scenes.push(Scene { name, heading, starts, ends, first_column, width })
+    starts = ends
+    first_column += width
+  }
+
+  @blocks.push(Block { scenes })
+}
+
+fn parse_heading(heading: Str) -> (Str, Seconds)? {
+  (name, last_word) = heading.trim().cut_last(' ')
+  length = try clock.parse_length(try last_word)
+  if length > 0 { (name.trim(), length) } else { none }
+}
+
+fn Reader.setting(self, setting: Setting) -> Size {
+  @settings.get(setting) else fail Mistake.missing_setting(setting)
+}
+
+fn Reader.finish(self) -> Show {
+  packs = @setting(:packs)
+  timing = Timing { change: @setting(:change), cross: @setting(:cross) }
+  if @blocks.is_empty() { fail Mistake.no_scenes }
+  Show { packs, timing, blocks: @blocks }
+}

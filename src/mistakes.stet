@@ -1,0 +1,43 @@
+// What can be wrong with a chart, and how to tell its author.
+
+pub type Mistake = at_line(Int, Problem) | missing_setting(Setting) | no_scenes
+
+pub table Setting | example: Str {
+  packs           | "packs: 4"
+  change          | "change: 1m30s"
+  cross           | "cross: 45s"
+}
+
+pub type Problem =
+  | not_utf8
+  | tab
+  | control_character
+  | unknown_line
+  | bad_setting(Setting)
+  | repeated_setting(Setting)
+  | unclosed_row
+  | bad_heading(Text)
+  | show_too_long
+
+pub fn Mistake.message(self) -> Text {
+  match self {
+    :at_line(line, problem) => "line {line}: {problem.message()}"
+    :missing_setting(setting) => "the chart needs a line such as \"{setting.example}\""
+    :no_scenes => "the chart needs a row of scene headings, such as \"| Harbor 8m | Inn 6m |\""
+  }
+}
+
+fn Problem.message(self) -> Text {
+  match self {
+    :not_utf8 => "this isn't UTF-8 text"
+    :tab => "a tab has no fixed width, so use spaces"
+    :control_character => "there's a control character here"
+    :unknown_line => "expected \"packs:\", \"change:\", \"cross:\" or a row divided by |"
+    :bad_setting(setting) => "expected something like \"{setting.example}\""
+    :repeated_setting(setting) => "\"{setting.name}\" was already given"
+    :unclosed_row => "a row needs a | before and after each scene, and nothing after the last"
+    :bad_heading(heading) =>
+      "\"{heading}\" should be a scene's name and length, as in \"Inn 6m30s\""
+    :show_too_long => "the scenes add up to more time than can be counted"
+  }
+}
