@@ -1,24 +1,31 @@
 // Reads a chart. README.md describes the format.
 
 import unicode
+import ./bars
 import ./clock { Seconds }
 import ./mistakes { Mistake, Problem, Setting }
-import ./show { Block, Scene, Show, Timing }
+import ./show { Actor, Block, Scene, Show, Timing }
 
 // What has been read so far.
-type Reader { settings: Map<Setting, Size> = Map(), blocks: List<Block> = [] }
+type Reader {
+  settings: Map<Setting, Size> = Map(),
+  blocks: List<Block> = [],
+  rows: Map<Text, bars.Row> = Map(),  // by the key of the actor's name
+  keys_in_block: Set<Text> = Set(),
+}
 
 pub fn parse(chart: [u8]) -> Show {
   var reader = Reader {}
   without_mark = chart.strip_prefix("\u{feff}") else chart
   for index, line in without_mark.split('\n').list() {
-    reader.read_line(line) catch problem { fail Mistake.at_line(index + 1, problem) }
+    number = index + 1
+    reader.read_line(number, line) catch Problem(problem) { fail Mistake.at_line(number, problem) }
   }
 
   reader.finish()
 }
 
-fn Reader.read_line(edit self, bytes: [u8]) {
+fn Reader.read_line(edit self, number: Int, bytes: [u8]) {
   if bytes.trim().is_empty() or bytes.trim().starts_with("#") { return }
 
   line = bytes.trim_end().utf8() else fail Problem.not_utf8
@@ -26,9 +33,10 @@ fn Reader.read_line(edit self, bytes: [u8]) {
   if line.chars.any(char => char.is_unsafe_to_print()) { fail Problem.control_character }
 
   (name, some(rest)) = line.cut('|') else return @read_setting(line)
-  cells = rest.strip_suffix("|") else fail Problem.unclosed_row
-  if not name.is_blank() { fail Problem.unknown_line }
-  @read_headings(cells.split('|').list())
+  inside = rest.strip_suffix("|") else fail Problem.unclosed_row
+  cells = inside.split('|').list()
+  actor = unicode.trim(name)
+  if actor.is_empty() { @read_headings(cells) } else { @read_actor(number, actor, cells) }
 }
 
 fn Reader.read_setting(edit self, line: Str) {
@@ -63,12 +71,25 @@ fn Reader.read_headings(edit self, headings: [Str]) {
   }
 
   @blocks.push(Block { scenes })
+  @keys_in_block.clear()
 }
 
 fn parse_heading(heading: Str) -> (Str, Seconds)? {
   (name, last_word) = heading.trim().cut_last(' ')
   length = try clock.parse_length(try last_word)
   if length > 0 { (name.trim(), length) } else { none }
+}
+
+fn Reader.read_actor(edit self, line: Int, name: Str, cells: [Str]) {
+  block = @blocks.last() else fail Problem.actor_before_headings
+  key = unicode.name_key(name)
+  if not @keys_in_block.add(key) { fail Problem.repeated_actor(name) }
+  if cells.size != block.scenes.size {
+    fail Problem.wrong_cell_count(cells.size, block.scenes.size)
+  }
+
+  edit row = @rows.get_or_insert(key, bars.Row(name))
+  for at, scene in block.scenes { row.read_cell(line, scene, cells[at]) }
 }
 
 fn Reader.setting(self, setting: Setting) -> Size {
@@ -79,5 +100,9 @@ fn Reader.finish(self) -> Show {
   packs = @setting(:packs)
   timing = Timing { change: @setting(:change), cross: @setting(:cross) }
   if @blocks.is_empty() { fail Mistake.no_scenes }
-  Show { packs, timing, blocks: @blocks }
+
+  var actors = List<Actor>()
+  for _, row in @rows { actors.push(row.finish()) }
+  if actors.is_empty() { fail Mistake.no_actors }
+  Show { packs, timing, blocks: @blocks, actors }
 }

@@ -1,3 +1,5 @@
+import ./show { Appearance }
+
 const settings = "packs: 2\nchange: 1m\ncross: 45s\n"
 
 // What's wrong with a chart that has these lines after its three settings.
@@ -7,12 +9,14 @@ fn mistake_in(lines: Str) -> Text {
 }
 
 test "settings come in any order and case, among comments, from any editor" {
-  show = parse("\u{feff}# A play\r\nCross: 45s\r\n\r\n | Inn 6m |\r\npacks:3\r\nchange : 1m ")
+  show = parse(
+    "\u{feff}# A play\r\nCross: 45s\r\n\r\n | Inn 6m |\r\npacks:3\r\nchange : 1m \r\nAda|        |"
+  )
   expect show.packs == 3 and show.timing == Timing { change: 60, cross: 45 }
 }
 
 test "each scene starts as the last one ends, even in a new block" {
-  show = parse(settings + "| Act 1 8m |Inn 30s|\n| 港 1h |")
+  show = parse(settings + "| Act 1 8m |Inn 30s|\n| 港 1h |\nAda|======L|")
   scenes = show.blocks.flat_map(block => block.scenes)
   expect scenes.map(scene => scene.name) == ["Act 1", "Inn", "港"]
   expect scenes.map(scene => (scene.starts, scene.ends)) == [(0, 480), (480, 510), (510, 4110)]
@@ -46,4 +50,63 @@ test "text that can't be lined up or printed is refused" {
   expect parse("|\tInn 6m |") fails :at_line(1, :tab)
   expect parse("| \u{1b}[2J 6m |") fails :at_line(1, :control_character)
   expect parse([0xff]) fails :at_line(1, :not_utf8)
+}
+
+fn bars_of(lines: Str) -> List<Appearance> { parse(settings + lines).actors[0].appearances }
+
+fn times_of(lines: Str) -> List<(Int, Int)> {
+  bars_of(lines).map(bar => (Int(bar.enters), Int(bar.exits)))
+}
+
+test "a bar lasts from its first column to its last, letters and all" {
+  expect times_of("| Inn  10m |\nAda| L==R  --L|") == [(60, 300), (420, 600)]
+}
+
+test "times are rounded toward more time onstage" {
+  expect times_of("| Inn 1m |\nAda| =L     |") == [(7, 23)]
+}
+
+test "a bar runs on through scenes and blocks, at each scene's own scale" {
+  expect times_of("|A 4m|B 4s|\nAda|  ==|====|\n|C 4h|\nADA|-L  |") == [(120, 7444)]
+}
+
+test "an actor may leave as a scene ends and come back as the next begins" {
+  expect times_of("|A 4m|B 4m|\nAda|  =L|R=L |") == [(120, 240), (240, 420)]
+}
+
+test "a bar with any speaking stroke is a speaking appearance" {
+  bars = bars_of("| Harbor   14m |\nAda|==L --L --=--R|")
+  expect bars.map(bar => bar.is_speaking) == [true, false, true]
+}
+
+test "an actor enters where they last left, unless a letter says otherwise" {
+  bars = bars_of("| Inn  10m |\nAda|=L =R L=R |")
+  expect bars.map(bar => bar.entry_wing) == [none, :left, :left]
+  expect bars.map(bar => bar.exit_wing) == [:left, :right, :right]
+}
+
+test "mistakes in bars name the actor and the scene" {
+  (cell, message) = each(
+    ("==x     ", `expected =, -, L, R or a space, but found "x"`),
+    ("==L", "the scene's width is 3 here, but 8 in its heading"),
+    ("== ==L  ", "a bar has to end with L or R, for the exit side"),
+    ("     ===", "a bar has to end with L or R, for the exit side"),
+    ("LR      ", "a bar needs = or - between its letters"),
+    ("==L==R  ", "leave a space after an exit letter"),
+  )
+
+  expect mistake_in("| Inn 6m |\nAda|{cell}|") == "line 5: Ada in Inn: {message}"
+}
+
+test "a bar can't skip a block" {
+  expect mistake_in("|A 4m|\nAda|  ==|\n|B 4m|\n|C 4m|\nAda|=L  |")
+    == "line 5: Ada in A: a bar has to end with L or R, for the exit side"
+}
+
+test "mistakes in actors' rows" {
+  expect parse("Ada|=L|") fails :at_line(1, :actor_before_headings)
+  expect parse("|A 4m|\nAda|=L  |\nada|  =L|") fails :at_line(3, :repeated_actor("ada"))
+  expect parse("|A 4m|B 4m|\nAda|=L  |") fails :at_line(2, :wrong_cell_count(1, 2))
+  expect parse("| Inn 1s |\nAda|=L =L   |") fails :at_line(2, :bad_bar(_, _, :too_close))
+  expect parse(settings + "|A 4m|") fails :no_actors
 }

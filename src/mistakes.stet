@@ -1,6 +1,6 @@
 // What can be wrong with a chart, and how to tell its author.
 
-pub type Mistake = at_line(Int, Problem) | missing_setting(Setting) | no_scenes
+pub type Mistake = at_line(Int, Problem) | missing_setting(Setting) | no_scenes | no_actors
 
 pub table Setting | example: Str {
   packs           | "packs: 4"
@@ -18,12 +18,25 @@ pub type Problem =
   | unclosed_row
   | bad_heading(Text)
   | show_too_long
+  | actor_before_headings
+  | repeated_actor(Text)
+  | wrong_cell_count(found: Int, expected: Int)
+  | bad_bar(actor: Text, scene: Text, BarProblem)
+
+pub type BarProblem =
+  | unknown_symbol(Char)
+  | wrong_width(found: Int, expected: Int)
+  | no_exit
+  | no_strokes
+  | no_space
+  | too_close
 
 pub fn Mistake.message(self) -> Text {
   match self {
     :at_line(line, problem) => "line {line}: {problem.message()}"
     :missing_setting(setting) => "the chart needs a line such as \"{setting.example}\""
     :no_scenes => "the chart needs a row of scene headings, such as \"| Harbor 8m | Inn 6m |\""
+    :no_actors => "the chart needs a row for each actor, beneath the scene headings"
   }
 }
 
@@ -39,5 +52,22 @@ fn Problem.message(self) -> Text {
     :bad_heading(heading) =>
       "\"{heading}\" should be a scene's name and length, as in \"Inn 6m30s\""
     :show_too_long => "the scenes add up to more time than can be counted"
+    :actor_before_headings => "scene headings come first, in a row with nothing before its first |"
+    :repeated_actor(name) => "{name} already has a row under these headings"
+    :wrong_cell_count(found, expected) =>
+      "this row has {found.with_noun("scene", "scenes")}, but its headings have {expected}"
+    :bad_bar(actor, scene, problem) => "{actor} in {scene}: {problem.message()}"
+  }
+}
+
+fn BarProblem.message(self) -> Text {
+  match self {
+    :unknown_symbol(symbol) => "expected =, -, L, R or a space, but found \"{symbol}\""
+    :wrong_width(found, expected) =>
+      "the scene's width is {found} here, but {expected} in its heading"
+    :no_exit => "a bar has to end with L or R, for the exit side"
+    :no_strokes => "a bar needs = or - between its letters"
+    :no_space => "leave a space after an exit letter"
+    :too_close => "two bars are less than a second apart, so join them"
   }
 }

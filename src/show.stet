@@ -2,12 +2,28 @@
 
 import ./clock { Seconds }
 
-pub data Show { packs: Size, timing: Timing, blocks: List<Block> }
+pub data Show { packs: Size, timing: Timing, blocks: List<Block>, actors: List<Actor> }
 
 pub data Timing {
   change: Seconds,  // to take a pack off one actor and put it on another
   cross: Seconds,   // to get from one wing to the other
 }
+
+pub type Wing = left | right
+
+pub data Actor { name: Text, appearances: List<Appearance> }
+  where every i in 1..appearances.size { appearances[i - 1].exits <= appearances[i].enters }
+
+// One bar of the chart.
+pub data Appearance {
+  enters: Seconds,
+  exits: Seconds,
+  entry_wing: Wing?,  // none if it could be either
+  exit_wing: Wing,
+  is_speaking: Bool,  // in any part of it, since a pack can't be put on or taken off onstage
+  first_column: Size,
+  drawing: Text,
+} where enters < exits
 
 // The scenes in one row of headings.
 pub data Block { scenes: List<Scene> }
