@@ -1,0 +1,125 @@
+// A plan and the rules that it keeps. Nothing here depends on how a plan is found.
+
+import ./clock { Seconds }
+import ./show { Actor, Appearance, Show, Wing }
+
+// The giver and the taker are positions in the show's list of actors.
+pub data Swap {
+  giver: Size,
+  taker: Size,
+  starts: Seconds,
+  ends: Seconds,
+  off_in: Wing,
+  on_in: Wing,
+}
+
+// Where one pack goes. Its first wearer is fitted before the show.
+pub data Route { first_wearer: Size, swaps: List<Swap> = [] }
+
+// The time that a pack is on one actor, between two swaps.
+pub data Turn { actor: Size, from: Seconds, until: Seconds }
+
+// Only a Plan can be printed, and only safe routes make one.
+pub type Plan { pub readonly show: Show, pub readonly routes: List<Route> }
+  claim @routes.size <= @show.packs
+  claim every route in @routes { is_in_order(route) }
+  claim every route in @routes {
+    every swap in route.swaps { is_safe(@show, swap) }
+  }
+
+// Returns none if the routes break a rule.
+pub fn Plan.checked(take show: Show, take routes: List<Route>) -> Plan? {
+  if routes.size > show.packs { return none }
+  if not routes.all(route => is_in_order(route)) { return none }
+  if not routes.all(route => route.swaps.all(swap => is_safe(show, swap))) { return none }
+  if anyone_wears_two(show, routes) { return none }
+  Plan { show, routes }
+}
+
+// A route has one more turn than it has swaps.
+pub fn Route.turn(self, at: Size, show_ends: Seconds) -> Turn {
+  require at <= @swaps.size
+
+  Turn {
+    actor: @wearer(at),
+    from: if at == 0 { 0 } else { @swaps[at - 1].ends },
+    until: if at == @swaps.size { show_ends } else { @swaps[at].starts },
+  }
+}
+
+pub fn Route.turns(self, show_ends: Seconds) -> List<Turn> {
+  List.filled_by(@swaps.size + 1, at => @turn(at, show_ends))
+}
+
+fn Route.wearer(self, swaps_done: Size) -> Size {
+  require swaps_done <= @swaps.size
+
+  if swaps_done == 0 { @first_wearer } else { @swaps[swaps_done - 1].taker }
+}
+
+pub fn Turn.covers(self, actor: Size, appearance: Appearance) -> Bool {
+  @actor == actor and @from <= appearance.enters and appearance.exits <= @until
+}
+
+// Each swap takes the pack from whoever has it, once the earlier swaps are over.
+fn is_in_order(route: Route) -> Bool {
+  every at, swap in route.swaps {
+    swap.giver == route.wearer(at)
+      and every earlier in 0..at { route.swaps[earlier].ends <= swap.starts }
+  }
+}
+
+fn is_safe(show: Show, swap: Swap) -> Bool {
+  giver = show.actors.get(swap.giver) else return false
+  taker = show.actors.get(swap.taker) else return false
+  crossing = if swap.off_in == swap.on_in { 0 } else { show.timing.cross }
+  swap.ends - swap.starts >= show.timing.change + crossing
+    and is_offstage(giver, swap)
+    and is_offstage(taker, swap)
+    and is_in_their_wings(giver, taker, swap)
+}
+
+fn is_offstage(actor: Actor, swap: Swap) -> Bool {
+  actor.appearances.all(bar => bar.exits <= swap.starts or swap.ends <= bar.enters)
+}
+
+fn is_in_their_wings(giver: Actor, taker: Actor, swap: Swap) -> Bool {
+  last = giver.appearances.last_where(bar => bar.exits <= swap.starts) else return false
+  next = taker.appearances.first_where(bar => swap.ends <= bar.enters) else return false
+  last.exit_wing == swap.off_in and (next.entry_wing is none or next.entry_wing == swap.on_in)
+}
+
+fn anyone_wears_two(show: Show, routes: [Route]) -> Bool {
+  var turns = routes.flat_map(route => route.turns(show.ends()))
+  turns.sort_by(turn => (turn.actor, turn.from, turn.until))
+  any at in 1..turns.size {
+    turns[at - 1].actor == turns[at].actor and turns[at].from < turns[at - 1].until
+  }
+}
+
+pub fn Plan.lacks_microphone(self, actor: Size, appearance: Appearance) -> Bool {
+  appearance.is_speaking and not @routes.any(route => {
+    any at in 0..route.swaps.size + 1 { route.turn(at, @show.ends()).covers(actor, appearance) }
+  })
+}
+
+// A pack is off one wearer for at least a whole change before it is on any later one.
+pub proof fn no_pack_is_on_two_actors(plan: Plan, pack: Size, first: Size, second: Size) {
+  require pack < plan.routes.size, first < second <= plan.routes[pack].swaps.size
+  claim plan.routes[pack].turn(first, plan.show.ends()).until + plan.show.timing.change
+    <= plan.routes[pack].turn(second, plan.show.ends()).from
+}
+
+spec fn is_onstage(actor: Actor, second: Int) -> Bool {
+  any bar in actor.appearances { bar.enters <= second < bar.exits }
+}
+
+pub proof fn nobody_is_onstage_in_a_swap(plan: Plan, pack: Size, second: Int) {
+  require pack < plan.routes.size
+  claim every swap in plan.routes[pack].swaps {
+    if swap.starts <= second < swap.ends {
+      not is_onstage(plan.show.actors[swap.giver], second)
+        and not is_onstage(plan.show.actors[swap.taker], second)
+    }
+  }
+}

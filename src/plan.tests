@@ -1,0 +1,60 @@
+import ./chart
+
+// A column is a minute.
+const sample = """
+  packs: 2
+  change: 1m
+  cross: 30s
+      | Harbor         20m |
+  Ada |==L    -R           |
+  Ben |  -R     ==R        |
+  Cy  |               L==L |
+  """
+
+const to_ben = Swap { giver: 0, taker: 1, starts: 240, ends: 330, off_in: :left, on_in: :right }
+const to_cy = Swap { giver: 1, taker: 2, starts: 720, ends: 810, off_in: :right, on_in: :left }
+
+fn plan_of(take routes: List<Route>) -> Plan? { Plan.checked(chart.parse(sample), routes) }
+
+fn allows(take swaps: List<Swap>) -> Bool {
+  plan_of([Route { first_wearer: 0, swaps }]) is not none
+}
+
+test "a swap may fill all the time that both are offstage, and no more" {
+  expect allows([Swap { ..to_ben, ends: 420 }, to_cy])
+  expect not allows([Swap { ..to_ben, starts: 239 }])
+  expect not allows([Swap { ..to_ben, ends: 421 }])
+}
+
+test "a swap needs the changing time, and the crossing time between wings" {
+  same_wing = Swap { ..to_ben, taker: 2, on_in: :left, ends: 300 }
+  expect allows([same_wing]) and not allows([Swap { ..same_wing, ends: 299 }])
+  expect allows([to_ben]) and not allows([Swap { ..to_ben, ends: 329 }])
+}
+
+test "a swap can't avoid a crossing by naming the wrong wing" {
+  expect not allows([Swap { ..to_ben, off_in: :right }])
+  expect not allows([Swap { ..to_ben, on_in: :left }])
+}
+
+test "only a pack's wearer can give it away" {
+  expect not allows([to_cy])
+  expect not allows([to_ben, Swap { ..to_ben, giver: 1, taker: 2, off_in: :right, on_in: :left }])
+}
+
+test "there are only so many packs, and one for an actor at a time" {
+  ada = Route { first_wearer: 0 }
+  ben = Route { first_wearer: 1 }
+  expect plan_of([ada, ben]) is not none
+  expect plan_of([ada, ben, Route { first_wearer: 2 }]) is none
+  expect plan_of([Route { ..ada, swaps: [to_ben] }, ben]) is none
+}
+
+test "only a speaking appearance outside its actor's turns lacks a microphone" {
+  plan = plan_of([Route { first_wearer: 0, swaps: [to_ben] }]) else panic("it's safe")
+  lacks = List.filled_by(3, actor => {
+    plan.show.actors[actor].appearances.map(bar => plan.lacks_microphone(actor, bar))
+  })
+
+  expect lacks == [[false, false], [false, false], [true]]
+}
