@@ -1,0 +1,114 @@
+// Searches for the best plan, by branch and bound.
+//
+// A draft keeps every rule but one: it may fit an actor's next pack before they're rid of the last.
+// Either that fitting has to be later or the removal has to be earlier, so both are tried.
+
+import ./draft { Draft, TimedLink }
+import ./flow { Cost }
+import ./needs { Link, Need }
+import ./plan { Plan, Swap }
+import ./show { Show, Timing, Wing }
+
+pub data Outcome {
+  plan: Plan,
+  may_cover_more: Size,  // at most this many more appearances, had the search gone on
+}
+
+// The search can be exponential, so it settles for the best plan so far after about this many
+// steps, which take a few seconds. They aren't timed, so a chart always gets the same plan.
+const default_effort = 50_000_000
+
+// A part of the search. Its limits are on an actor's pause before a need, and on one wing.
+type Branch {
+  fit_from: Map<(Size, Wing), Int> = Map(),
+  free_before: Map<(Size, Wing), Int> = Map(),
+  least_cost: Cost,
+}
+
+// An actor is fitted for a need in a wing before they can be there without their last pack.
+type Clash { need: Size, wing: Wing, free_at: Int }
+
+pub fn make_plan(show: Show, effort: Size = default_effort) -> Outcome {
+  claim identical(result.plan.show, show)
+
+  all_needs = needs.find(show)
+  (best, unexplored) = search(show, all_needs, effort)
+  plan = Plan.checked(show, best.routes) else panic("the planner broke a rule")
+  fewest_unmiked = unexplored.map(branch => branch.least_cost.unmiked).min() else best.cost.unmiked
+  Outcome { plan, may_cover_more: best.cost.unmiked - fewest_unmiked }
+}
+
+// Returns the best draft that has no clash, and the branches that might have held a better one.
+fn search(show: Show, all_needs: [Need], effort: Size) -> (Draft, List<Branch>) {
+  links = needs.links(show, all_needs)
+  var branches: List<Branch> = [Branch { least_cost: Cost { unmiked: -all_needs.size } }]
+  var best: Draft? = none, effort_left: Int = effort
+  while best is none or effort_left > 0 {
+    branch = branches.pop() else break
+    timed = links.filter_map(link => branch.choose_time(link, all_needs, show.timing))
+    candidate = draft.best(all_needs, timed, show.packs)
+    effort_left -= (all_needs.size + links.size) * candidate.routes.size + branches.size
+    if best.map(known => candidate.cost < known.cost) else true {
+      clashes = find_clashes(candidate, all_needs, show.timing)
+      if not clashes.is_empty() {
+        branches.append(branch.split(clashes, candidate.cost))
+        continue
+      }
+
+      branches.retain(other => other.least_cost < candidate.cost)
+      best = candidate
+    }
+
+    // That line of search has ended, so take up the most promising one next.
+    branches.sort_with((a, b) => a.least_cost > b.least_cost)
+  }
+
+  (best else panic("a branch with no swaps left has no clashes"), branches)
+}
+
+// A swap starts as early as the branch allows, which leaves the crew the most time in hand.
+fn Branch.choose_time(self, link: Link, all_needs: [Need], timing: Timing) -> TimedLink? {
+  window = link.window
+  var starts: Int = window.earliest
+  if @fit_from.get((link.to_need, window.on_in)) is some(time) {
+    starts = max(starts, time + timing.change - window.length)
+  }
+
+  if starts > window.latest { return none }
+  if all_needs[link.from_need].next is some(next) {
+    for wing in Wing.all {
+      limit = @free_before.get((next, wing)) else continue
+      if giver_free_at(window.swap_at(starts), wing, timing) >= limit { return none }
+    }
+  }
+
+  TimedLink { link, starts }
+}
+
+// The last of these, which delays every fitting, is tried first.
+fn Branch.split(self, clashes: [Clash], least_cost: Cost) -> List<Branch> {
+  var parts = List<Branch>(), delayed = Branch { ..self, least_cost }
+  for Clash { need, wing, free_at } in clashes {
+    var hurried = delayed
+    hurried.free_before[(need, wing)] = free_at
+    parts.push(hurried)
+    delayed.fit_from[(need, wing)] = free_at
+  }
+
+  parts.push(delayed)
+  parts
+}
+
+fn find_clashes(candidate: Draft, all_needs: [Need], timing: Timing) -> List<Clash> {
+  candidate.swap_before.filter_map((need, fitting) => {
+    removal = try candidate.swap_after.get(try all_needs[need].previous)
+    free_at = giver_free_at(removal, fitting.on_in, timing)
+    if fitting.ends - timing.change >= free_at { return none }
+    Clash { need, wing: fitting.on_in, free_at }
+  })
+}
+
+// When a swap's giver can be in a wing, with the change behind them.
+fn giver_free_at(swap: Swap, wing: Wing, timing: Timing) -> Int {
+  swap.starts + timing.change + if wing == swap.off_in { 0 } else { timing.cross }
+}

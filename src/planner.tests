@@ -1,0 +1,62 @@
+import ./chart
+
+// A column is a second.
+fn plan_for(packs: Int, rows: [Str], effort: Size = default_effort) -> Outcome {
+  var text = "packs: {packs}\nchange: 2s\ncross: 1s\n|{"Harbor 24s".pad_end(24)}|\n"
+  for at, row in rows { text.add("Actor {at}|{row.pad_end(24)}|\n") }
+  make_plan(chart.parse(text), effort)
+}
+
+fn Outcome.unmiked_actors(self) -> List<Int> {
+  needs.find(@plan.show)
+    .filter(
+      need => @plan.lacks_microphone(
+        need.actor,
+        @plan.show.actors[need.actor].appearances[need.appearance],
+      )
+    )
+    .map(need => Int(need.actor))
+}
+
+// Each swap's start, giver and taker.
+fn Outcome.swaps(self) -> List<(Int, Int, Int)> {
+  swaps = @plan.routes.flat_map(route => route.swaps)
+  swaps.map(swap => (Int(swap.starts), Int(swap.giver), Int(swap.taker))).sorted()
+}
+
+test "with no packs, or nobody speaking, no pack goes out" {
+  expect plan_for(0, ["=L", "-L"]).unmiked_actors() == [0]
+  expect plan_for(2, ["-L", ""]).plan.routes.is_empty()
+}
+
+test "spare packs save swaps" {
+  rows = ["=L", "      L=L"]
+  expect plan_for(1, rows).swaps() == [(2, 0, 1)]
+  expect plan_for(each(2, 1 << 40), rows).swaps().is_empty()
+}
+
+test "two short appearances come before one long one, and one long before one short" {
+  expect plan_for(1, ["==========L", " =L  =L"]).unmiked_actors() == [0]
+  expect plan_for(1, ["=L", " ========L"]).unmiked_actors() == [0]
+}
+
+test "packs stay in their wings when they can" {
+  expect plan_for(2, ["=L", "=R", "        R=L", "        L=L"]).swaps() == [(2, 0, 3), (2, 1, 2)]
+}
+
+test "a pack is lent out and comes back" {
+  expect plan_for(1, ["=L       =L", "    L=L"]).swaps() == [(2, 0, 1), (7, 1, 0)]
+}
+
+// Actors 0 and 2 are never offstage together, so all four are covered only if actor 1 wears two.
+const needs_two_on_one: [Str] = ["=L  ----------------L", "=L            =L", "-------L   =L"]
+
+test "nobody wears two packs, even to cover a line" {
+  outcome = plan_for(2, needs_two_on_one)
+  expect outcome.unmiked_actors().size == 1 and outcome.may_cover_more == 0
+}
+
+test "a search that's cut short says what it hasn't ruled out" {
+  outcome = plan_for(2, needs_two_on_one, effort: 0)
+  expect outcome.unmiked_actors().size == 1 and outcome.may_cover_more == 1
+}
