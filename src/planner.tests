@@ -1,4 +1,5 @@
 import ./chart
+import ./model { Play, Score }
 
 // A column is a second.
 fn plan_for(packs: Int, rows: [Str], effort: Size = default_effort) -> Outcome {
@@ -59,4 +60,53 @@ test "nobody wears two packs, even to cover a line" {
 test "a search that's cut short says what it hasn't ruled out" {
   outcome = plan_for(2, needs_two_on_one, effort: 0)
   expect outcome.unmiked_actors().size == 1 and outcome.may_cover_more == 1
+}
+
+fn Outcome.score(self) -> Score {
+  var lengths = List<Int>()
+  for actor, row in @plan.show.actors {
+    for bar in row.appearances {
+      if @plan.lacks_microphone(actor, bar) { lengths.push(bar.exits - bar.enters) }
+    }
+  }
+
+  swaps = @plan.routes.flat_map(route => route.swaps)
+  (lengths.size, lengths.sum(), swaps.size, swaps.count(swap => swap.off_in != swap.on_in))
+}
+
+fn compare_with_model(play: Play) {
+  show = chart.parse(play.chart())
+  best = play.best_score()
+  outcome = make_plan(show)
+  expect outcome.score() == best and outcome.may_cover_more == 0
+  for swap in outcome.plan.routes.flat_map(route => route.swaps) {
+    expect play.handover(swap.giver, swap.taker, swap.starts)?.ends == swap.ends
+  }
+
+  hasty = make_plan(show, effort: 0)
+  expect hasty.score().0 - hasty.may_cover_more <= best.0 <= hasty.score().0
+}
+
+test "the plan is as good as the best of all plans" (seed: u32) {
+  compare_with_model(model.random_play(seed))
+}
+
+// Few small plays make the search branch, so this looks for the ones that do.
+test "it's the best when the first draft has a clash, too" {
+  set_time_limit(120s)
+  var compared = 0
+  for seed in 0..50_000 {
+    play = model.random_play(u32(seed))
+    show = chart.parse(play.chart())
+    all_needs = needs.find(show)
+    timed =
+      needs.links(show, all_needs).map(link => TimedLink { link, starts: link.window.earliest })
+    first = draft.best(all_needs, timed, show.packs)
+    if find_clashes(first, all_needs, show.timing).is_empty() { continue }
+
+    compare_with_model(play)
+    compared += 1
+  }
+
+  expect compared >= 100
 }
