@@ -36,7 +36,8 @@ fn Reader.read_line(edit self, number: Int, bytes: [u8]) {
   inside = rest.strip_suffix("|") else fail Problem.unclosed_row
   cells = inside.split('|').list()
   actor = unicode.trim(name)
-  if actor.is_empty() { @read_headings(cells) } else { @read_actor(number, actor, cells) }
+  is_headings = actor.is_empty() or actor.equals_no_case_ascii("Scene")
+  if is_headings { @read_headings(cells) } else { @read_actor(number, actor, cells) }
 }
 
 fn Reader.read_setting(edit self, line: Str) {

@@ -16,7 +16,7 @@ test "settings come in any order and case, among comments, from any editor" {
 }
 
 test "each scene starts as the last one ends, even in a new block" {
-  show = parse(settings + "| Act 1 8m |Inn 30s|\n| 港 1h |\nAda|======L|")
+  show = parse(settings + "Scene | Act 1 8m |Inn 30s|\n| 港 1h |\nAda|======L|")
   scenes = show.blocks.flat_map(block => block.scenes)
   expect scenes.map(scene => scene.name) == ["Act 1", "Inn", "港"]
   expect scenes.map(scene => (scene.starts, scene.ends)) == [(0, 480), (480, 510), (510, 4110)]

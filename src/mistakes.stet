@@ -52,7 +52,7 @@ fn Problem.message(self) -> Text {
     :bad_heading(heading) =>
       "\"{heading}\" should be a scene's name and length, as in \"Inn 6m30s\""
     :show_too_long => "the scenes add up to more time than can be counted"
-    :actor_before_headings => "scene headings come first, in a row with nothing before its first |"
+    :actor_before_headings => "scene headings come first, in a row that begins with \"Scene |\""
     :repeated_actor(name) => "{name} already has a row under these headings"
     :wrong_cell_count(found, expected) =>
       "this row has {found.with_noun("scene", "scenes")}, but its headings have {expected}"

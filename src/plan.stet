@@ -103,6 +103,18 @@ pub fn Plan.lacks_microphone(self, actor: Size, appearance: Appearance) -> Bool 
   })
 }
 
+// Every appearance that lacks a microphone, with its actor.
+pub fn Plan.unmiked(self) -> List<(Size, Appearance)> {
+  var found = List<(Size, Appearance)>()
+  for actor, row in @show.actors {
+    for bar in row.appearances {
+      if @lacks_microphone(actor, bar) { found.push((actor, bar)) }
+    }
+  }
+
+  found
+}
+
 // A pack is off one wearer for at least a whole change before it is on any later one.
 pub proof fn no_pack_is_on_two_actors(plan: Plan, pack: Size, first: Size, second: Size) {
   require pack < plan.routes.size, first < second <= plan.routes[pack].swaps.size

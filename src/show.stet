@@ -52,3 +52,13 @@ pub fn Scene.column_time(self, offset: Size) -> (Seconds, Seconds) {
 pub fn Show.last_scene(self) -> read Scene? { (try @blocks.last()).scenes.last() }
 
 pub fn Show.ends(self) -> Seconds { @last_scene()?.ends else 0 }
+
+pub fn Show.scene_at(self, time: Seconds) -> read Scene {
+  for block in @blocks {
+    for scene in block.scenes {
+      if time < scene.ends { return scene }
+    }
+  }
+
+  panic("nothing starts after the last scene")
+}

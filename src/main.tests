@@ -1,0 +1,84 @@
+import server/scenarios { CommandResult, run_command }
+
+// A column is a minute.
+const sample = """
+  packs: 1
+  change: 1m
+  cross: 30s
+      | Harbor 12m | Inn   11m |
+  Ada |==L   -L    |           |
+  Ben |       R==R |           |
+  Zoë |       =L   |   R====L  |
+  """
+
+fn with_tool(scene: fn()) {
+  files: [(Str, [u8])] = [("show.txt", sample)]
+  scenarios.run(main, autostart: false, files: files, scene)
+}
+
+const sample_plan = """
+  !!!  1 SPEAKING APPEARANCE HAS NO MICROPHONE
+  !!!
+  !!!  Zoë  7:00 to 9:00  enters in Harbor
+
+  1 of 1 pack in use, with 2 swaps. A change takes 1:00 and a crossing 0:30.
+
+  STAGE LEFT SWAPS
+  Start  Done  Scene   Pack  Job                           First due on
+   3:00  4:30  Harbor     1  Off Ada, CARRY RIGHT for Ben  Ada at 6:00
+
+  STAGE RIGHT SWAPS
+  Start   Done  Scene   Pack  Job                            First due on
+   3:00   4:30  Harbor     1  FROM LEFT (off Ada), onto Ben  Ada at 6:00
+  11:00  12:00  Harbor     1  Off Ben, onto Zoë              Zoë at 15:00
+
+  """
+
+test "it plans a chart from a file or from standard input" with scenarios {
+  with_tool(() => {
+    expected = CommandResult { exit_code: 1, stdout: sample_plan }
+    expect run_command("show.txt") == expected
+    expect run_command("", input: sample) == expected
+    expect run_command("-", input: sample) == expected
+  })
+}
+
+test "with enough packs, it says so and succeeds" with scenarios {
+  with_tool(() => {
+    run = run_command("--packs 5 show.txt")
+    expect run.exit_code == 0
+    expect run.stdout.starts_with("Every speaking appearance has a microphone.\n\n3 of 5 packs")
+    expect run.stdout.ends_with("STAGE LEFT SWAPS\nNone.\n\nSTAGE RIGHT SWAPS\nNone.\n")
+  })
+}
+
+test "with no packs, every speaking appearance is listed" with scenarios {
+  with_tool(() => {
+    expect run_command("show.txt --packs 0").stdout.starts_with("""
+      !!!  4 SPEAKING APPEARANCES HAVE NO MICROPHONE
+      !!!
+      !!!  Ada  0:00 to 3:00    enters in Harbor
+      !!!  Ben  7:00 to 11:00   enters in Harbor
+      !!!  Zoë  7:00 to 9:00    enters in Harbor
+      !!!  Zoë  15:00 to 21:00  enters in Inn
+      """)
+  })
+}
+
+test "a chart that can't be read gets no plan" with scenarios {
+  with_tool(() => {
+    expect run_command("", input: sample.replace("R==R", "R===")) == CommandResult {
+      exit_code: 2,
+      stderr: "micswap: line 6: Ben in Harbor: a bar has to end with L or R, for the exit side\n",
+    }
+
+    expect run_command("gone.txt")
+      == CommandResult { exit_code: 2, stderr: "micswap: \"gone.txt\": no such file or folder\n" }
+    expect run_command("show.txt --packs -1").exit_code == 2
+  })
+}
+
+test "the plan says when the search was cut short" {
+  outcome = planner.Outcome { ..planner.make_plan(chart.parse(sample)), may_cover_more: 1 }
+  expect report.write(outcome).contains("cut short. Another plan might cover up to 1 more.\n")
+}

@@ -1,0 +1,44 @@
+// Writes a plan for the crew, with the bad news first.
+
+import unicode
+import ./clock { stopwatch }
+import ./plan { Plan }
+import ./planner { Outcome }
+import ./show { Wing }
+import ./swap_list
+
+pub fn write(outcome: Outcome) -> Text {
+  var sections: List<Text> = [coverage(outcome), summary(outcome.plan)]
+  for wing in Wing.all { sections.push(swap_list.write(outcome.plan, wing)) }
+  sections.join("\n")
+}
+
+fn coverage(outcome: Outcome) -> Text {
+  show = outcome.plan.show
+  unmiked = outcome.plan.unmiked().sorted_by(((_, bar)) => bar.enters)
+  if unmiked.is_empty() { return "Every speaking appearance has a microphone.\n" }
+
+  count = unmiked.size.with_noun("SPEAKING APPEARANCE HAS", "SPEAKING APPEARANCES HAVE")
+  var rows = List<List<Text>>()
+  for (actor, bar) in unmiked {
+    times = "{stopwatch(bar.enters)} to {stopwatch(bar.exits)}"
+    rows.push(["!!!", show.actors[actor].name, times, "enters in {show.scene_at(bar.enters).name}"])
+  }
+
+  var text = "!!!  {count} NO MICROPHONE\n!!!\n{unicode.format_table(rows, [])}"
+  if outcome.may_cover_more > 0 {
+    text.add(
+      "\nThe search was cut short. Another plan might cover up to {outcome.may_cover_more} more.\n"
+    )
+  }
+
+  text
+}
+
+fn summary(plan: Plan) -> Text {
+  packs = "{plan.routes.size} of {plan.show.packs.with_noun("pack", "packs")}"
+  swaps = plan.routes.sum(route => route.swaps.size).with_noun("swap", "swaps")
+  timing = plan.show.timing
+  "{packs} in use, with {swaps}. "
+    + "A change takes {stopwatch(timing.change)} and a crossing {stopwatch(timing.cross)}.\n"
+}

@@ -1,0 +1,65 @@
+// Lists the jobs of one wing's crew, in order of time.
+
+import unicode
+import ./clock { Seconds, stopwatch }
+import ./plan { Plan, Swap }
+import ./show { Actor, Show, Wing }
+
+pub fn write(plan: Plan, wing: Wing) -> Text {
+  title = "STAGE {wing.name.upper_ascii()} SWAPS\n"
+  swaps = swaps_in(plan, wing)
+  if swaps.is_empty() { return title + "None.\n" }
+
+  var rows: List<List<Text>> = [["Start", "Done", "Scene", "Pack", "Job", "First due on"]]
+  for (pack, swap) in swaps {
+    rows.push([
+      stopwatch(swap.starts),
+      stopwatch(swap.ends),
+      plan.show.scene_at(swap.starts).name,
+      "{pack + 1}",
+      job(plan.show, swap, wing),
+      first_due_on(plan.show, swap),
+    ])
+  }
+
+  title + unicode.format_table(rows, [:right, :right, :left, :right])
+}
+
+// A swap that crosses is on both wings' lists.
+fn swaps_in(plan: Plan, wing: Wing) -> List<(Size, Swap)> {
+  var swaps = List<(Size, Swap)>()
+  for pack, route in plan.routes {
+    for swap in route.swaps {
+      if swap.off_in == wing or swap.on_in == wing { swaps.push((pack, swap)) }
+    }
+  }
+
+  swaps.sorted_by(((_, swap)) => swap.starts)
+}
+
+fn job(show: Show, swap: Swap, wing: Wing) -> Text {
+  giver = show.actors[swap.giver].name
+  taker = show.actors[swap.taker].name
+  if swap.off_in == swap.on_in { return "Off {giver}, onto {taker}" }
+  if swap.off_in == wing {
+    return "Off {giver}, CARRY {swap.on_in.name.upper_ascii()} for {taker}"
+  }
+
+  "FROM {swap.off_in.name.upper_ascii()} (off {giver}), onto {taker}"
+}
+
+// Whichever of the two enters next, which shows the crew how much time they have in hand.
+fn first_due_on(show: Show, swap: Swap) -> Text {
+  giver = show.actors[swap.giver]
+  taker = show.actors[swap.taker]
+  taker_enters = next_entrance(taker, swap.ends) else panic("a swap is for a later appearance")
+  if next_entrance(giver, swap.ends) is some(time) and time < taker_enters {
+    return "{giver.name} at {stopwatch(time)}"
+  }
+
+  "{taker.name} at {stopwatch(taker_enters)}"
+}
+
+fn next_entrance(actor: Actor, after: Seconds) -> Seconds? {
+  actor.appearances.first_where(bar => bar.enters >= after)?.enters
+}
