@@ -23,6 +23,19 @@ const sample_plan = """
 
   1 of 1 pack in use, with 2 swaps. A change takes 1:00 and a crossing 0:30.
 
+  CHART BY MICROPHONE
+  = speaking   - silent   . worn offstage   * swap   ! speaking with no microphone
+
+               | Harbor 12m | Inn   11m |
+               |0:00        |12:00      |
+  NO MIC  Zoë  |       !L   |           |
+  Pack 1  Ada  |==L**       |           |
+          Ben  |   **..R==R*|           |
+          Zoë  |           *|...R====L..|
+
+  BEFORE THE SHOW
+  Pack 1 onto Ada
+
   STAGE LEFT SWAPS
   Start  Done  Scene   Pack  Job                           First due on
    3:00  4:30  Harbor     1  Off Ada, CARRY RIGHT for Ben  Ada at 6:00

@@ -2,14 +2,17 @@
 
 import unicode
 import ./clock { stopwatch }
+import ./pack_chart
 import ./plan { Plan }
 import ./planner { Outcome }
 import ./show { Wing }
 import ./swap_list
 
 pub fn write(outcome: Outcome) -> Text {
-  var sections: List<Text> = [coverage(outcome), summary(outcome.plan)]
-  for wing in Wing.all { sections.push(swap_list.write(outcome.plan, wing)) }
+  plan = outcome.plan
+  var sections: List<Text> = [coverage(outcome), summary(plan), pack_chart.write(plan)]
+  if not plan.routes.is_empty() { sections.push(first_fittings(plan)) }
+  for wing in Wing.all { sections.push(swap_list.write(plan, wing)) }
   sections.join("\n")
 }
 
@@ -41,4 +44,13 @@ fn summary(plan: Plan) -> Text {
   timing = plan.show.timing
   "{packs} in use, with {swaps}. "
     + "A change takes {stopwatch(timing.change)} and a crossing {stopwatch(timing.cross)}.\n"
+}
+
+fn first_fittings(plan: Plan) -> Text {
+  var text = "BEFORE THE SHOW\n"
+  for pack, route in plan.routes {
+    text.add("Pack {pack + 1} onto {plan.show.actors[route.first_wearer].name}\n")
+  }
+
+  text
 }
