@@ -26,7 +26,9 @@ pub fn parse(chart: [u8]) -> Show {
 }
 
 fn Reader.read_line(edit self, number: Int, bytes: [u8]) {
-  if bytes.trim().is_empty() or bytes.trim().starts_with("#") { return }
+  // A comment's # stands alone, so that "#2 Sailor" isn't dropped from the cast unnoticed.
+  first_word = bytes.words().first() else return
+  if first_word.all(byte => byte == '#') { return }
 
   line = bytes.trim_end().utf8() else fail Problem.not_utf8
   if line.has('\t') { fail Problem.tab }

@@ -110,3 +110,8 @@ test "mistakes in actors' rows" {
   expect parse("| Inn 1s |\nAda|=L =L   |") fails :at_line(2, :bad_bar(_, _, :too_close))
   expect parse(settings + "|A 4m|") fails :no_actors
 }
+
+test "a name that begins with # isn't a comment" {
+  show = parse(settings + "|A 4m|\n# Ada|=L  |\n#2 Sailor|=L  |\n####")
+  expect show.actors.map(actor => actor.name) == ["#2 Sailor"]
+}
