@@ -98,13 +98,38 @@ fn anyone_wears_two(show: Show, routes: [Route]) -> Bool {
 }
 
 pub fn Plan.lacks_microphone(self, actor: Size, appearance: Appearance) -> Bool {
+  claim result == (appearance.is_speaking and not @is_miked_throughout(actor, appearance))
+
   appearance.is_speaking and not @routes.any(route => {
     any at in 0..route.swaps.size + 1 { route.turn(at, @show.ends()).covers(actor, appearance) }
   })
 }
 
+// Some pack was put on the actor before the entrance, and stays on until after the exit.
+spec fn Plan.is_miked_throughout(self, actor: Int, bar: Appearance) -> Bool {
+  any route in @routes {
+    any done in 0..route.swaps.size + 1 {
+      is_on_in_time(route, done, actor, bar)
+        and bar.exits <= (route.swaps.get(done)?.starts else @show.ends())
+    }
+  }
+}
+
+spec fn is_on_in_time(route: Route, swaps_done: Int, actor: Int, bar: Appearance) -> Bool {
+  last = route.swaps.get(swaps_done - 1) else return route.first_wearer == actor
+  last.taker == actor and last.ends <= bar.enters
+}
+
 // Every appearance that lacks a microphone, with its actor.
 pub fn Plan.unmiked(self) -> List<(Size, Appearance)> {
+  claim every actor, row in @show.actors {
+    every bar in row.appearances {
+      if bar.is_speaking { @is_miked_throughout(actor, bar) or result.has((actor, bar)) }
+    }
+  }
+
+  claim every (actor, bar) in result { bar.is_speaking and not @is_miked_throughout(actor, bar) }
+
   var found = List<(Size, Appearance)>()
   for actor, row in @show.actors {
     for bar in row.appearances {
