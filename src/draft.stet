@@ -63,7 +63,6 @@ fn steps_of(needs: [Need], links: [TimedLink], sink: Size) -> List<Step> {
     steps.push(Step { arc, swap })
   }
 
-  steps.sort_by_int(step => step.arc.from)
   steps
 }
 

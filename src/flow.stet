@@ -13,11 +13,13 @@ pub data Arc { from: Size, to: Size, cost: Cost = Cost {} } where from < to
 pub data Flow { paths: List<List<Size>>, cost: Cost }
 
 // Returns at most `max_paths` paths from node 0 to `sink`, the last node. It adds a path only if
-// that lowers the cost. It's quickest when the arcs are in order of their `from`.
+// that lowers the cost.
 pub fn cheapest(arcs: [Arc], sink: Size, max_paths: Size) -> Flow {
+  touching = arcs_by_node(arcs, sink)
+  var ways: List<Way?> = List.filled(sink + 1, none)
   var is_used = List.filled(arcs.size, false), cost = Cost {}
   for _ in 0..max_paths {
-    ways = cheapest_ways(arcs, is_used, sink)
+    ways = cheapest_ways(arcs, touching, is_used, ways)
     way = ways[sink] else break
     if way.cost >= Cost {} { break }
 
@@ -34,32 +36,50 @@ pub fn cheapest(arcs: [Arc], sink: Size, max_paths: Size) -> Flow {
 
 type Way { cost: Cost, last_arc: Size? }
 
-// The cheapest way to each node, by Bellman-Ford. Going back along a used arc refunds its cost.
-fn cheapest_ways(arcs: [Arc], is_used: [Bool], sink: Size) -> List<Way?> {
-  var ways: List<Way?> = List.filled(sink + 1, none), has_changed = true
+// The cheapest way to each node, where going back along a used arc refunds its cost.
+//
+// Costs can be negative, so this is Dijkstra's algorithm on how much each has risen since the
+// `previous` round. The first round has no arc to go back along, and takes the nodes in order.
+fn cheapest_ways(
+  arcs: [Arc],
+  touching: [List<Size>],
+  is_used: [Bool],
+  previous: [Way?],
+) -> List<Way?> {
+  var ways: List<Way?> = List.filled(touching.size, none)
+  var is_settled = List.filled(touching.size, false), queue = Heap<(Cost, Size)>()
   ways[0] = Way { cost: Cost {}, last_arc: none }
-  while has_changed {
-    has_changed = false
-    for at, arc in arcs {
-      if not is_used[at] and ways[arc.from] is some(way) {
-        if improve(edit ways[arc.to], way.cost.plus(arc.cost), at) { has_changed = true }
-      }
-    }
+  queue.push((Cost {}, 0), (a, b) => a < b)
+  while queue.pop((a, b) => a < b) is some((_, node)) {
+    if is_settled[node] { continue }
 
-    for at, arc in reverse arcs {
-      if is_used[at] and ways[arc.to] is some(way) {
-        if improve(edit ways[arc.from], way.cost.minus(arc.cost), at) { has_changed = true }
-      }
+    is_settled[node] = true
+    so_far = ways[node]?.cost else panic("only a node that's been reached is queued")
+    for at in touching[node] {
+      arc = arcs[at]
+      next = if is_used[at] { arc.from } else { arc.to }
+      if is_settled[next] { continue }  // That includes an arc that only leads here.
+
+      cost = if is_used[at] { so_far.minus(arc.cost) } else { so_far.plus(arc.cost) }
+      if ways[next] is some(known) and known.cost <= cost { continue }
+
+      ways[next] = Way { cost, last_arc: at }
+      rise = previous[next].map(way => cost.minus(way.cost)) else Cost {}
+      queue.push((rise, next), (a, b) => a < b)
     }
   }
 
   ways
 }
 
-fn improve(edit way: Way?, cost: Cost, last_arc: Size) -> Bool {
-  if way is some(known) and known.cost <= cost { return false }
-  way = Way { cost, last_arc }
-  true
+fn arcs_by_node(arcs: [Arc], sink: Size) -> List<List<Size>> {
+  var touching = List.filled(sink + 1, List<Size>())
+  for at, arc in arcs {
+    touching[arc.from].push(at)
+    touching[arc.to].push(at)
+  }
+
+  touching
 }
 
 fn split_into_paths(arcs: [Arc], is_used: [Bool], sink: Size) -> List<List<Size>> {
