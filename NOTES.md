@@ -13,3 +13,14 @@
 4. Every speaking appearance has a microphone from entrance to exit, or is listed at the top of the plan.
 5. The plan uses no more packs than the theater has, and nobody wears two at once.
 6. Nobody goes without a microphone needlessly. If the search couldn't make sure of that, the plan says so.
+
+## Other rules
+- An actor who leaves by one wing and enters by the other is left the crossing time as well as any change. They may cross while the pack does. A crossing that involves no swap isn't checked.
+- An actor's last pack is off, with its change over, before the change for their next begins.
+- A pack goes only to an actor who will speak with it. It may be worn through silent appearances, and its last wearer keeps it to the end.
+- First fittings are done before the show, and take none of its time.
+- A swap starts as early as it can in its break.
+- Spare packs are used if that saves a swap or a crossing.
+- Names match from block to block whatever their case. No actor can be called Scene.
+- A comment is a line whose `#` stands alone, so `#2 Sailor` is an actor.
+- A chart is refused at its first mistake. That includes a scene that isn't as wide as its heading, a tab within a line, and two bars of one actor that overlap once they're rounded to seconds.
