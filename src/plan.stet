@@ -160,3 +160,13 @@ pub proof fn nobody_is_onstage_in_a_swap(plan: Plan, pack: Size, second: Int) {
     }
   }
 }
+
+pub proof fn no_swap_is_rushed(plan: Plan, pack: Size) {
+  require pack < plan.routes.size
+  claim every swap in plan.routes[pack].swaps { swap.starts + plan.show.timing.change <= swap.ends }
+  claim every swap in plan.routes[pack].swaps {
+    if swap.off_in != swap.on_in {
+      swap.starts + plan.show.timing.change + plan.show.timing.cross <= swap.ends
+    }
+  }
+}
