@@ -1,5 +1,7 @@
 // A plan and the rules that it keeps. Nothing here depends on how a plan is found.
 
+part guarantees
+
 import ./clock { Seconds }
 import ./show { Actor, Appearance, Show, Wing }
 
@@ -138,35 +140,4 @@ pub fn Plan.unmiked(self) -> List<(Size, Appearance)> {
   }
 
   found
-}
-
-// A pack is off one wearer for at least a whole change before it is on any later one.
-pub proof fn no_pack_is_on_two_actors(plan: Plan, pack: Size, first: Size, second: Size) {
-  require pack < plan.routes.size, first < second <= plan.routes[pack].swaps.size
-  claim plan.routes[pack].turn(first, plan.show.ends()).until + plan.show.timing.change
-    <= plan.routes[pack].turn(second, plan.show.ends()).from
-}
-
-spec fn is_onstage(actor: Actor, second: Int) -> Bool {
-  any bar in actor.appearances { bar.enters <= second < bar.exits }
-}
-
-pub proof fn nobody_is_onstage_in_a_swap(plan: Plan, pack: Size, second: Int) {
-  require pack < plan.routes.size
-  claim every swap in plan.routes[pack].swaps {
-    if swap.starts <= second < swap.ends {
-      not is_onstage(plan.show.actors[swap.giver], second)
-        and not is_onstage(plan.show.actors[swap.taker], second)
-    }
-  }
-}
-
-pub proof fn no_swap_is_rushed(plan: Plan, pack: Size) {
-  require pack < plan.routes.size
-  claim every swap in plan.routes[pack].swaps { swap.starts + plan.show.timing.change <= swap.ends }
-  claim every swap in plan.routes[pack].swaps {
-    if swap.off_in != swap.on_in {
-      swap.starts + plan.show.timing.change + plan.show.timing.cross <= swap.ends
-    }
-  }
 }
