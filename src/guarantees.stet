@@ -33,3 +33,23 @@ pub proof fn no_swap_is_rushed(plan: Plan, pack: Size) {
     }
   }
 }
+
+// The pack is on the actor, or is being put on or taken off. Its first wearer has it before the
+// show, and its last wearer after.
+spec fn has_pack(show: Show, route: Route, actor: Int, second: Int) -> Bool {
+  any done in 0..route.swaps.size + 1 {
+    has_begun_fitting(show, route, done, actor, second)
+      and (done == route.swaps.size or second < route.swaps[done].starts + show.timing.change)
+  }
+}
+
+spec fn has_begun_fitting(show: Show, route: Route, done: Int, actor: Int, second: Int) -> Bool {
+  fitting = route.swaps.get(done - 1) else return route.first_wearer == actor
+  fitting.taker == actor and fitting.ends - show.timing.change <= second
+}
+
+pub proof fn nobody_has_two_packs(plan: Plan, first: Size, other: Size, actor: Int, second: Int) {
+  require first < other < plan.routes.size
+  claim not (has_pack(plan.show, plan.routes[first], actor, second)
+    and has_pack(plan.show, plan.routes[other], actor, second))
+}

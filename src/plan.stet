@@ -28,13 +28,14 @@ pub type Plan { pub readonly show: Show, pub readonly routes: List<Route> }
   claim every route in @routes {
     every swap in route.swaps { is_safe(@show, swap) }
   }
+  claim nobody_wears_two(@show, @routes)
 
 // Returns none if the routes break a rule.
 pub fn Plan.checked(take show: Show, take routes: List<Route>) -> Plan? {
   if routes.size > show.packs { return none }
   if not routes.all(route => is_in_order(route)) { return none }
   if not routes.all(route => route.swaps.all(swap => is_safe(show, swap))) { return none }
-  if anyone_wears_two(show, routes) { return none }
+  if not nobody_wears_two(show, routes) { return none }
   Plan { show, routes }
 }
 
@@ -91,12 +92,27 @@ fn is_in_their_wings(giver: Actor, taker: Actor, swap: Swap) -> Bool {
   last.exit_wing == swap.off_in and (next.entry_wing is none or next.entry_wing == swap.on_in)
 }
 
-fn anyone_wears_two(show: Show, routes: [Route]) -> Bool {
-  var turns = routes.flat_map(route => route.turns(show.ends()))
-  turns.sort_by(turn => (turn.actor, turn.from, turn.until))
-  any at in 1..turns.size {
-    turns[at - 1].actor == turns[at].actor and turns[at].from < turns[at - 1].until
+fn nobody_wears_two(show: Show, routes: [Route]) -> Bool {
+  every pack, route in routes {
+    every earlier in 0..pack { are_worn_apart(show, routes[earlier], route) }
   }
+}
+
+fn are_worn_apart(show: Show, one: Route, other: Route) -> Bool {
+  every turn in 0..one.swaps.size + 1 {
+    every other_turn in 0..other.swaps.size + 1 {
+      one.wearer(turn) != other.wearer(other_turn)
+        or is_off_first(show, one, turn, other, other_turn)
+        or is_off_first(show, other, other_turn, one, turn)
+    }
+  }
+}
+
+// A swap keeps its giver for a change at its start, and its taker for a change at its end.
+fn is_off_first(show: Show, last: Route, turn: Size, next: Route, next_turn: Size) -> Bool {
+  removal = last.swaps.get(turn) else return false
+  fitting = next.swaps.get(next_turn - 1) else return false
+  removal.starts + show.timing.change <= fitting.ends - show.timing.change
 }
 
 pub fn Plan.lacks_microphone(self, actor: Size, appearance: Appearance) -> Bool {

@@ -58,3 +58,43 @@ test "only a speaking appearance outside its actor's turns lacks a microphone" {
 
   expect lacks == [[false, false], [false, false], [true]]
 }
+
+// Ada gives her pack to Ben, and gets Cy's. A column is a minute.
+const relay = """
+  packs: 2
+  change: 1m
+  cross: 30s
+      | Harbor 12m |
+  Ada |=L       =L |
+  Ben |        L=L |
+  Cy  |=L          |
+  """
+
+const from_ada = Swap { giver: 0, taker: 1, starts: 180, ends: 240, off_in: :left, on_in: :left }
+const to_ada = Swap { giver: 2, taker: 0, starts: 240, ends: 300, off_in: :left, on_in: :left }
+
+fn allows_relay(text: Str, fitting: Swap) -> Bool {
+  adas = Route { first_wearer: 0, swaps: [from_ada] }
+  cys = Route { first_wearer: 2, swaps: [fitting] }
+  is_allowed = Plan.checked(chart.parse(text), [adas, cys]) is not none
+  expect (Plan.checked(chart.parse(text), [cys, adas]) is not none) == is_allowed
+  is_allowed
+}
+
+test "an actor's next pack waits until the last is all the way off" {
+  expect allows_relay(relay, to_ada)
+
+  starts = each(120, 179, 180, 239)
+  expect not allows_relay(relay, Swap { ..to_ada, starts, ends: starts + 60 })
+}
+
+test "the next pack may be on its way across while the last comes off" {
+  text = relay.replace("Cy  |=L", "Cy  |=R")
+  expect allows_relay(text, Swap { ..to_ada, off_in: :right, starts: 210 })
+  expect not allows_relay(text, Swap { ..to_ada, off_in: :right, starts: 209, ends: 299 })
+}
+
+test "nobody starts or ends the show with two packs" {
+  expect plan_of([Route { first_wearer: 0 }, Route { first_wearer: 0 }]) is none
+  expect not allows_relay(relay, Swap { ..to_ada, taker: 1 })
+}
