@@ -53,3 +53,43 @@ pub proof fn nobody_has_two_packs(plan: Plan, first: Size, other: Size, actor: I
   claim not (has_pack(plan.show, plan.routes[first], actor, second)
     and has_pack(plan.show, plan.routes[other], actor, second))
 }
+
+spec fn is_last_before(actor: Actor, bar: Appearance, time: Int) -> Bool {
+  bar.exits <= time and not any other in actor.appearances { bar.exits < other.exits <= time }
+}
+
+spec fn is_next_after(actor: Actor, bar: Appearance, time: Int) -> Bool {
+  time <= bar.enters and not any other in actor.appearances { time <= other.enters < bar.enters }
+}
+
+// The proofs below are about these two appearances, so they leave out no swap.
+pub proof fn a_swap_is_between_an_exit_and_an_entrance(plan: Plan, swap: Swap) {
+  require plan.has_swap(swap)
+
+  spec giver = plan.show.actors[swap.giver]
+  spec taker = plan.show.actors[swap.taker]
+  claim any last in giver.appearances { is_last_before(giver, last, swap.starts) }
+  claim any next in taker.appearances { is_next_after(taker, next, swap.ends) }
+}
+
+// The wings here are the chart's, whatever the swap says of itself.
+pub proof fn a_pack_has_time_to_cross(plan: Plan, swap: Swap, last: Appearance, next: Appearance) {
+  require plan.has_swap(swap)
+
+  spec giver = plan.show.actors[swap.giver]
+  spec taker = plan.show.actors[swap.taker]
+  spec both = plan.show.timing.change + plan.show.timing.cross
+
+  require giver.appearances.has(last), is_last_before(giver, last, swap.starts)
+  require taker.appearances.has(next), is_next_after(taker, next, swap.ends)
+
+  claim swap.off_in == last.exit_wing
+  claim if next.entry_wing is some(wing) { swap.on_in == wing }
+  claim if next.entry_wing is some(wing) and wing != last.exit_wing {
+    swap.starts + both <= swap.ends
+  }
+}
+
+spec fn Plan.has_swap(self, swap: Swap) -> Bool {
+  any route in @routes { route.swaps.has(swap) }
+}
