@@ -1,5 +1,5 @@
-// What a theater can rely on in any Plan. None of this calls the checks in plan.stet, so a slip in
-// one of those loses a proof here.
+// What a theater can rely on in any Plan. No claim here calls the checks in plan.stet, so a slip in
+// one of those loses a proof.
 
 part of plan
 
@@ -54,6 +54,10 @@ pub proof fn nobody_has_two_packs(plan: Plan, first: Size, other: Size, actor: I
     and has_pack(plan.show, plan.routes[other], actor, second))
 }
 
+spec fn Plan.has_swap(self, swap: Swap) -> Bool {
+  any route in @routes { route.swaps.has(swap) }
+}
+
 spec fn is_last_before(actor: Actor, bar: Appearance, time: Int) -> Bool {
   bar.exits <= time and not any other in actor.appearances { bar.exits < other.exits <= time }
 }
@@ -70,6 +74,8 @@ pub proof fn a_swap_is_between_an_exit_and_an_entrance(plan: Plan, swap: Swap) {
   spec taker = plan.show.actors[swap.taker]
   claim any last in giver.appearances { is_last_before(giver, last, swap.starts) }
   claim any next in taker.appearances { is_next_after(taker, next, swap.ends) }
+
+  prove is_in_their_wings(giver, taker, swap)
 }
 
 // The wings here are the chart's, whatever the swap says of itself.
@@ -88,8 +94,62 @@ pub proof fn a_pack_has_time_to_cross(plan: Plan, swap: Swap, last: Appearance, 
   claim if next.entry_wing is some(wing) and wing != last.exit_wing {
     swap.starts + both <= swap.ends
   }
+
+  prove is_in_their_wings(giver, taker, swap)
 }
 
-spec fn Plan.has_swap(self, swap: Swap) -> Bool {
-  any route in @routes { route.swaps.has(swap) }
+// A pack is being taken off the actor, or put on, in that wing. Both ends of the change count.
+spec fn is_changing_in(show: Show, swap: Swap, actor: Int, wing: Wing, time: Int) -> Bool {
+  is_giving = swap.giver == actor and swap.starts <= time <= swap.starts + show.timing.change
+  is_taking = swap.taker == actor and swap.ends - show.timing.change <= time <= swap.ends
+  (is_giving and wing == swap.off_in) or (is_taking and wing == swap.on_in)
+}
+
+// Nobody is needed for a change in one wing within a crossing of their last exit or next entrance,
+// unless that's known to be by the same wing.
+pub proof fn an_actor_has_time_to_cross(
+  plan: Plan,
+  swap: Swap,
+  actor: Size,
+  wing: Wing,
+  time: Int,
+) {
+  require plan.has_swap(swap), is_changing_in(plan.show, swap, actor, wing, time)
+
+  spec row = plan.show.actors[actor]
+  claim every bar in row.appearances {
+    if is_last_before(row, bar, time) and bar.exit_wing != wing {
+      bar.exits + plan.show.timing.cross <= time
+    }
+  }
+
+  claim every bar in row.appearances {
+    if is_next_after(row, bar, time) and bar.entry_wing != wing {
+      time + plan.show.timing.cross <= bar.enters
+    }
+  }
+}
+
+// In one break, an actor's next fitting waits until their last pack is off and they have crossed.
+pub proof fn an_actor_has_time_between_packs(
+  plan: Plan,
+  removal: Swap,
+  fitting: Swap,
+  next: Appearance,
+) {
+  require plan.has_swap(removal), plan.has_swap(fitting), removal.giver == fitting.taker
+
+  spec row = plan.show.actors[removal.giver]
+  spec timing = plan.show.timing
+
+  require is_next_after(row, next, removal.ends), is_next_after(row, next, fitting.ends)
+
+  claim if removal.off_in != fitting.on_in {
+    removal.starts + timing.change + timing.cross <= fitting.ends - timing.change
+  }
+
+  spec swaps = plan.routes.flat_map(route => route.swaps)
+  prove swaps.has(removal) and swaps.has(fitting)
+  prove can_cross_between(plan.show, removal, fitting)
+  prove is_offstage(row, removal) and is_offstage(row, fitting)
 }

@@ -29,6 +29,7 @@ pub type Plan { pub readonly show: Show, pub readonly routes: List<Route> }
     every swap in route.swaps { is_safe(@show, swap) }
   }
   claim nobody_wears_two(@show, @routes)
+  claim all_can_cross_between_swaps(@show, @routes)
 
 // Returns none if the routes break a rule.
 pub fn Plan.checked(take show: Show, take routes: List<Route>) -> Plan? {
@@ -36,6 +37,7 @@ pub fn Plan.checked(take show: Show, take routes: List<Route>) -> Plan? {
   if not routes.all(route => is_in_order(route)) { return none }
   if not routes.all(route => route.swaps.all(swap => is_safe(show, swap))) { return none }
   if not nobody_wears_two(show, routes) { return none }
+  if not all_can_cross_between_swaps(show, routes) { return none }
   Plan { show, routes }
 }
 
@@ -75,11 +77,17 @@ fn is_in_order(route: Route) -> Bool {
 fn is_safe(show: Show, swap: Swap) -> Bool {
   giver = show.actors.get(swap.giver) else return false
   taker = show.actors.get(swap.taker) else return false
-  crossing = if swap.off_in == swap.on_in { 0 } else { show.timing.cross }
-  swap.ends - swap.starts >= show.timing.change + crossing
+  swap.ends - swap.starts >= show.timing.change + crossing(show, swap.off_in, swap.on_in)
     and is_offstage(giver, swap)
     and is_offstage(taker, swap)
     and is_in_their_wings(giver, taker, swap)
+    and giver_can_cross(show, giver, swap)
+    and taker_can_cross(show, taker, swap)
+}
+
+// A wing that isn't known could be the far one.
+fn crossing(show: Show, from: Wing, to: Wing?) -> Seconds {
+  if to == from { 0 } else { show.timing.cross }
 }
 
 fn is_offstage(actor: Actor, swap: Swap) -> Bool {
@@ -90,6 +98,38 @@ fn is_in_their_wings(giver: Actor, taker: Actor, swap: Swap) -> Bool {
   last = giver.appearances.last_where(bar => bar.exits <= swap.starts) else return false
   next = taker.appearances.first_where(bar => swap.ends <= bar.enters) else return false
   last.exit_wing == swap.off_in and (next.entry_wing is none or next.entry_wing == swap.on_in)
+}
+
+fn giver_can_cross(show: Show, giver: Actor, swap: Swap) -> Bool {
+  next = giver.appearances.first_where(bar => swap.ends <= bar.enters) else return true
+  swap.starts + show.timing.change + crossing(show, swap.off_in, next.entry_wing) <= next.enters
+}
+
+fn taker_can_cross(show: Show, taker: Actor, swap: Swap) -> Bool {
+  next = taker.appearances.first_where(bar => swap.ends <= bar.enters) else return false
+  if swap.ends + crossing(show, swap.on_in, next.entry_wing) > next.enters { return false }
+
+  last = taker.appearances.last_where(bar => bar.exits <= swap.starts) else return true
+  last.exits + crossing(show, last.exit_wing, swap.on_in) + show.timing.change <= swap.ends
+}
+
+fn all_can_cross_between_swaps(show: Show, routes: [Route]) -> Bool {
+  swaps = routes.flat_map(route => route.swaps)
+  swaps.all(removal => {
+    swaps.all(fitting => {
+      removal.giver != fitting.taker or can_cross_between(show, removal, fitting)
+    })
+  })
+}
+
+// An actor who gives up a pack and gets one in the same break has to get from one job to the other.
+fn can_cross_between(show: Show, removal: Swap, fitting: Swap) -> Bool {
+  actor = show.actors.get(removal.giver) else return false
+  (from, until) = (min(removal.starts, fitting.starts), max(removal.ends, fitting.ends))
+  if actor.appearances.any(bar => from < bar.exits and bar.enters < until) { return true }
+
+  arrives = removal.starts + show.timing.change + crossing(show, removal.off_in, fitting.on_in)
+  arrives + show.timing.change <= fitting.ends
 }
 
 fn nobody_wears_two(show: Show, routes: [Route]) -> Bool {

@@ -98,3 +98,30 @@ test "nobody starts or ends the show with two packs" {
   expect plan_of([Route { first_wearer: 0 }, Route { first_wearer: 0 }]) is none
   expect not allows_relay(relay, Swap { ..to_ada, taker: 1 })
 }
+
+fn allows_from_ada(text: Str, starts: Seconds) -> Bool {
+  swap = Swap { ..from_ada, starts, ends: starts + 60 }
+  Plan.checked(chart.parse(text), [Route { first_wearer: 0, swaps: [swap] }]) is not none
+}
+
+test "a giver who enters by the other wing is left the time to get there" {
+  text = relay.replace("|=L       =L |", "|=L    R=L   |")
+  expect allows_from_ada(text, 270) and not allows_from_ada(text, 271)
+}
+
+test "a taker who left by the other wing is given the time to get here" {
+  text = relay.replace("|        L=L |", "|--R     L=L |")
+  expect allows_from_ada(text, 210) and not allows_from_ada(text, 209)
+}
+
+test "a taker whose first entrance has no letter is left the time to cross" {
+  text = relay.replace("|        L=L |", "|        ==L |")
+  expect allows_from_ada(text, 390) and not allows_from_ada(text, 391)
+}
+
+test "an actor crosses between losing a pack in one wing and getting one in the other" {
+  text = relay.replace("|=L       =L |", "|=L      R=L |").replace("Cy  |=L", "Cy  |=R")
+  on_the_right = Swap { ..to_ada, off_in: :right, on_in: :right }
+  expect allows_relay(text, Swap { ..on_the_right, starts: 270, ends: 330 })
+  expect not allows_relay(text, Swap { ..on_the_right, starts: 269, ends: 329 })
+}
