@@ -56,6 +56,12 @@ pub fn window(giver: Giving, taker: Taking, timing: Timing) -> Window? {
       and (found.off_in == found.on_in or found.length >= timing.change + timing.cross)
   }
 
+  // It has every start that would work, and no other.
+  claim every starts: Seconds {
+    could_start_at(giver, taker, timing, starts)
+      == (result is some(found) and found.earliest <= starts <= found.latest)
+  }
+
   on_in = taker.wing else giver.wing
   carry = crossing_if(on_in != giver.wing, timing)
   length = timing.change + carry
@@ -79,6 +85,17 @@ pub fn window(giver: Giving, taker: Taking, timing: Timing) -> Window? {
   }
 }
 
+// The giver's change is at the start of a swap, and the taker's is at its end.
+spec fn could_start_at(giver: Giving, taker: Taking, timing: Timing, starts: Int) -> Bool {
+  Timing { change, cross } = timing
+  is_carried = taker.wing is some(wing) and wing != giver.wing
+  ends = if is_carried { starts + change + cross } else { starts + change }
+  if giver.crosses_after and giver.until < starts + change + cross { return false }
+  if taker.crosses_before and ends - change < taker.from + cross { return false }
+  if taker.wing is none and taker.until < ends + cross { return false }
+  giver.from <= starts and ends <= giver.until and taker.from <= starts and ends <= taker.until
+}
+
 fn crossing_if(is_needed: Bool, timing: Timing) -> Seconds {
   if is_needed { timing.cross } else { 0 }
 }
@@ -93,5 +110,25 @@ pub fn Window.swap_at(self, starts: Seconds) -> Swap {
     ends: starts + @length,
     off_in: @off_in,
     on_in: @on_in,
+  }
+}
+
+// Wherever in its window the planner puts a swap, the plan's check of that swap accepts it.
+pub proof fn every_swap_in_a_window_is_safe(
+  show: Show,
+  giver: Size,
+  after: Size,
+  taker: Size,
+  before: Size,
+  starts: Seconds,
+) {
+  require giver < show.actors.size, after < show.actors[giver].appearances.size
+  require taker < show.actors.size, before < show.actors[taker].appearances.size
+
+  spec giving = break_after(show, giver, after)
+  spec taking = break_before(show, taker, before)
+  claim if window(giving, taking, show.timing) is some(found)
+      and found.earliest <= starts <= found.latest {
+    plan.is_safe(show, found.swap_at(starts))
   }
 }

@@ -74,7 +74,7 @@ fn is_in_order(route: Route) -> Bool {
   }
 }
 
-fn is_safe(show: Show, swap: Swap) -> Bool {
+pub fn is_safe(show: Show, swap: Swap) -> Bool {
   giver = show.actors.get(swap.giver) else return false
   taker = show.actors.get(swap.taker) else return false
   swap.ends - swap.starts >= show.timing.change + crossing(show, swap.off_in, swap.on_in)
