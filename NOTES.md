@@ -15,7 +15,7 @@
 6. Nobody goes without a microphone needlessly. If the search couldn't make sure of that, the plan says so.
 
 ## Other rules
-- An actor who leaves by one wing and enters by the other is left the crossing time as well as any change. They may cross while the pack does. A crossing that involves no swap isn't checked.
+- An actor who leaves by one wing and enters by the other is left the crossing time as well as any change. They may cross while the pack does. A crossing that involves no swap isn't checked, and one that's made onstage takes only as long as its bar.
 - An actor's last pack is off, with its change over, before the change for their next begins.
 - A pack goes only to an actor who will speak with it. It may be worn through silent appearances, and its last wearer keeps it to the end.
 - First fittings are done before the show, and take none of its time.

@@ -149,11 +149,15 @@ fn Play.try_all(self, lines: [(Int, Bar)], so_far: Attempt, edit best: Score) {
 fn Play.are_apart(self, holds: [Hold]) -> Bool {
   for at, a in holds {
     for b in holds[..at] {
-      a_is_first = a.until + @walk(a.off_in, b.on_in) <= b.from
-      b_is_first = b.until + @walk(b.off_in, a.on_in) <= a.from
-      if a.actor == b.actor and not a_is_first and not b_is_first { return false }
+      if a.actor == b.actor and not @is_before(a, b) and not @is_before(b, a) { return false }
     }
   }
 
   true
+}
+
+// An actor who goes on in between leaves by whichever wing the chart says.
+fn Play.is_before(self, a: Hold, b: Hold) -> Bool {
+  a.until + @walk(a.off_in, b.on_in) <= b.from
+    or @rows[a.actor].any(bar => a.until <= bar.enters and bar.exits <= b.from)
 }

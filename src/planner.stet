@@ -7,7 +7,7 @@ import ./draft { Draft, TimedLink }
 import ./flow { Cost }
 import ./needs { Link, Need }
 import ./plan { Plan, Swap }
-import ./show { Show, Timing, Wing }
+import ./show { Show, Wing }
 
 pub data Outcome {
   plan: Plan,
@@ -45,11 +45,11 @@ fn search(show: Show, all_needs: [Need], effort: Size) -> (Draft, List<Branch>) 
   var best: Draft? = none, effort_left: Int = effort
   while best is none or effort_left > 0 {
     branch = branches.pop() else break
-    timed = links.filter_map(link => branch.choose_time(link, all_needs, show.timing))
+    timed = links.filter_map(link => branch.choose_time(link, all_needs, show))
     candidate = draft.best(all_needs, timed, show.packs)
     effort_left -= (all_needs.size + links.size) * candidate.routes.size + branches.size
     if best.map(known => candidate.cost < known.cost) else true {
-      clashes = find_clashes(candidate, all_needs, show.timing)
+      clashes = find_clashes(candidate, all_needs, show)
       if not clashes.is_empty() {
         branches.append(branch.split(clashes, candidate.cost))
         continue
@@ -67,18 +67,18 @@ fn search(show: Show, all_needs: [Need], effort: Size) -> (Draft, List<Branch>) 
 }
 
 // A swap starts as early as the branch allows, which leaves the crew the most time in hand.
-fn Branch.choose_time(self, link: Link, all_needs: [Need], timing: Timing) -> TimedLink? {
+fn Branch.choose_time(self, link: Link, all_needs: [Need], show: Show) -> TimedLink? {
   window = link.window
   var starts: Int = window.earliest
   if @fit_from.get((link.to_need, window.on_in)) is some(time) {
-    starts = max(starts, time + timing.change - window.length)
+    starts = max(starts, time + show.timing.change - window.length)
   }
 
   if starts > window.latest { return none }
   if all_needs[link.from_need].next is some(next) {
     for wing in Wing.all {
       limit = @free_before.get((next, wing)) else continue
-      if giver_free_at(window.swap_at(starts), wing, timing) >= limit { return none }
+      if giver_free_at(window.swap_at(starts), wing, show) >= limit { return none }
     }
   }
 
@@ -99,16 +99,19 @@ fn Branch.split(self, clashes: [Clash], least_cost: Cost) -> List<Branch> {
   parts
 }
 
-fn find_clashes(candidate: Draft, all_needs: [Need], timing: Timing) -> List<Clash> {
+fn find_clashes(candidate: Draft, all_needs: [Need], show: Show) -> List<Clash> {
   candidate.swap_before.filter_map((need, fitting) => {
     removal = try candidate.swap_after.get(try all_needs[need].previous)
-    free_at = giver_free_at(removal, fitting.on_in, timing)
-    if fitting.ends - timing.change >= free_at { return none }
+    free_at = giver_free_at(removal, fitting.on_in, show)
+    if fitting.ends - show.timing.change >= free_at { return none }
     Clash { need, wing: fitting.on_in, free_at }
   })
 }
 
-// When a swap's giver can be in a wing, with the change behind them.
-fn giver_free_at(swap: Swap, wing: Wing, timing: Timing) -> Int {
-  swap.starts + timing.change + if wing == swap.off_in { 0 } else { timing.cross }
+// When a swap's giver can be in a wing, with the change behind them. Once they've gone on again,
+// the swap no longer holds them up, since they may cross on the stage.
+fn giver_free_at(swap: Swap, wing: Wing, show: Show) -> Int {
+  crossing = if wing == swap.off_in { 0 } else { show.timing.cross }
+  arrives = swap.starts + show.timing.change + crossing
+  min(arrives, show.actors[swap.giver].next_entrance(swap.ends) else arrives)
 }

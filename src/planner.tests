@@ -49,6 +49,21 @@ test "a pack is lent out and comes back" {
   expect plan_for(1, ["=L       =L", "    L=L"]).swaps() == [(2, 0, 1), (7, 1, 0)]
 }
 
+test "an actor who crosses the stage between two packs needs no time to cross behind it" {
+  outcome = make_plan(chart.parse("""
+    packs: 2
+    change: 1m
+    cross: 5m
+        | Harbor 12m |
+    Ada |=L -R =R    |
+    Ben |   L======L |
+    Cy  |====R       |
+    """))
+
+  expect outcome.unmiked_actors().is_empty()
+  expect outcome.swaps() == [(120, 0, 1), (300, 2, 0)]
+}
+
 // Actors 0 and 2 are never offstage together, so all four are covered only if actor 1 wears two.
 const needs_two_on_one: [Str] = ["=L  ----------------L", "=L            =L", "-------L   =L"]
 
@@ -91,22 +106,33 @@ test "the plan is as good as the best of all plans" (seed: u32) {
   compare_with_model(model.random_play(seed))
 }
 
+fn has_clash(play: Play) -> Bool {
+  show = chart.parse(play.chart())
+  all_needs = needs.find(show)
+  timed = needs.links(show, all_needs).map(link => TimedLink { link, starts: link.window.earliest })
+  not find_clashes(draft.best(all_needs, timed, show.packs), all_needs, show).is_empty()
+}
+
 // Few small plays make the search branch, so this looks for the ones that do.
-test "it's the best when the first draft has a clash, too" {
-  set_time_limit(120s)
+fn compare_those_that_clash(play_of: fn(u32) -> Play) -> Int {
   var compared = 0
   for seed in 0..50_000 {
-    play = model.random_play(u32(seed))
-    show = chart.parse(play.chart())
-    all_needs = needs.find(show)
-    timed =
-      needs.links(show, all_needs).map(link => TimedLink { link, starts: link.window.earliest })
-    first = draft.best(all_needs, timed, show.packs)
-    if find_clashes(first, all_needs, show.timing).is_empty() { continue }
+    play = play_of(u32(seed))
+    if not has_clash(play) { continue }
 
     compare_with_model(play)
     compared += 1
   }
 
-  expect compared >= 100
+  compared
+}
+
+test "it's the best when the first draft has a clash, too" {
+  set_time_limit(120s)
+  expect compare_those_that_clash(seed => model.random_play(seed)) >= 100
+}
+
+test "it's the best when crossing backstage takes longer than an appearance" {
+  set_time_limit(120s)
+  expect compare_those_that_clash(seed => Play { ..model.random_play(seed), cross: 7 }) >= 100
 }

@@ -49,6 +49,10 @@ pub fn Scene.column_time(self, offset: Size) -> (Seconds, Seconds) {
   (@starts + length * offset / @width, @starts + (length * (offset + 1)).ceil_div(@width))
 }
 
+pub fn Actor.next_entrance(self, after: Seconds) -> Seconds? {
+  @appearances.first_where(bar => bar.enters >= after)?.enters
+}
+
 pub fn Show.last_scene(self) -> read Scene? { (try @blocks.last()).scenes.last() }
 
 pub fn Show.ends(self) -> Seconds { @last_scene()?.ends else 0 }

@@ -1,9 +1,9 @@
 // Lists the jobs of one wing's crew, in order of time.
 
 import unicode
-import ./clock { Seconds, stopwatch }
+import ./clock { stopwatch }
 import ./plan { Plan, Swap }
-import ./show { Actor, Show, Wing }
+import ./show { Show, Wing }
 
 pub fn write(plan: Plan, wing: Wing) -> Text {
   title = "STAGE {wing.name.upper_ascii()} SWAPS\n"
@@ -52,14 +52,10 @@ fn job(show: Show, swap: Swap, wing: Wing) -> Text {
 fn first_due_on(show: Show, swap: Swap) -> Text {
   giver = show.actors[swap.giver]
   taker = show.actors[swap.taker]
-  taker_enters = next_entrance(taker, swap.ends) else panic("a swap is for a later appearance")
-  if next_entrance(giver, swap.ends) is some(time) and time < taker_enters {
+  taker_enters = taker.next_entrance(swap.ends) else panic("a swap is for a later appearance")
+  if giver.next_entrance(swap.ends) is some(time) and time < taker_enters {
     return "{giver.name} at {stopwatch(time)}"
   }
 
   "{taker.name} at {stopwatch(taker_enters)}"
-}
-
-fn next_entrance(actor: Actor, after: Seconds) -> Seconds? {
-  actor.appearances.first_where(bar => bar.enters >= after)?.enters
 }
