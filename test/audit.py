@@ -1,45 +1,30 @@
 #!/usr/bin/env python3
-"""Follows the printed plan as a crew would, on random shows up to the size of a large musical.
-
-Times are exact fractions here, so this also checks how the program reads and rounds the bars.
-"""
+"""Follows the printed plan as a crew would, on random shows up to the size of a large musical."""
 import math
 import os
 import random
 import re
 import subprocess
 from collections import namedtuple
-from fractions import Fraction
 
-Bar = namedtuple("Bar", "enters exits entry exit speaks")
+from shows import random_show, write_chart
+
 Swap = namedtuple("Swap", "starts ends pack giver taker off_in on_in")
-CHANGE, CROSS, WIDTH = 90, 50, 14
 
 
-def random_show(rng, actors, scenes, packs):
-    lengths = [rng.randint(100, 600) for _ in range(scenes)]
-    times = [Fraction(0)]
-    for length in lengths:
-        for _ in range(WIDTH):
-            times.append(times[-1] + Fraction(length, WIDTH))
+class Turn(namedtuple("Turn", "pack actor fitting removal")):
+    """One actor's time with one pack. Its first turn has no fitting, and its last no removal."""
 
-    lines = [f"packs: {packs}", f"change: {CHANGE}s", f"cross: {CROSS}s"]
-    lines.append("|" + "".join(f"S{n} {s}s".ljust(WIDTH) + "|" for n, s in enumerate(lengths)))
-    cast = {f"A{n}": [] for n in range(actors)}
-    for name, bars in cast.items():
-        row, side = "", None
-        while True:
-            first = len(row) + rng.randint(1, 35)
-            letter, stroke = rng.choice(["", "", "L", "R"]), rng.choice("==-")
-            drawing = letter + stroke * rng.randint(1, 16) + rng.choice("LR")
-            end = first + len(drawing)
-            if end > scenes * WIDTH:
-                break
-            bars.append(Bar(times[first], times[end], letter or side, drawing[-1], stroke == "="))
-            row, side = row.ljust(first) + drawing, drawing[-1]
-        cells = [row[n * WIDTH:][:WIDTH].ljust(WIDTH) for n in range(scenes)]
-        lines.append("|".join([name, *cells, ""]))
-    return "\n".join(lines), cast
+    @property
+    def since(self):
+        return self.fitting.ends if self.fitting else -math.inf
+
+    @property
+    def until(self):
+        return self.removal.starts if self.removal else math.inf
+
+    def covers(self, actor, bar):
+        return self.actor == actor and self.since <= bar.enters and bar.exits <= self.until
 
 
 def seconds(time):
@@ -58,48 +43,94 @@ def read_swaps(section, wing):
     return set(swaps)
 
 
-def check_swap(swap, cast):
-    giver, taker = cast[swap.giver], cast[swap.taker]
+def check_swap(show, swap):
+    giver, taker = show.cast[swap.giver], show.cast[swap.taker]
     assert all(bar.exits <= swap.starts or swap.ends <= bar.enters for bar in giver + taker), swap
-    assert swap.ends - swap.starts >= CHANGE + CROSS * (swap.off_in != swap.on_in), swap
+    assert swap.ends - swap.starts >= show.change + show.cross * (swap.off_in != swap.on_in), swap
     last = [bar for bar in giver if bar.exits <= swap.starts][-1]
     coming = [bar for bar in taker if bar.enters >= swap.ends][0]
     assert last.exit == swap.off_in, swap
-    assert swap.ends + CROSS * (coming.entry != swap.on_in) <= coming.enters, swap
+    assert coming.entry in (None, swap.on_in), swap
+    assert swap.ends + show.cross * (coming.entry != swap.on_in) <= coming.enters, swap
 
 
-def audit(seed, actors, scenes, packs):
-    chart, cast = random_show(random.Random(seed), actors, scenes, packs)
+def follow_packs(show, first_fittings, swaps):
+    wearers = re.findall(r"Pack (\d+) onto (\w+)", first_fittings)
+    current = {pack: Turn(pack, actor, None, None) for pack, actor in wearers}
+    assert len(current) == len(wearers) <= show.packs
+    turns = []
+    for swap in sorted(swaps):
+        check_swap(show, swap)
+        turn = current[swap.pack]
+        assert turn.actor == swap.giver and turn.since <= swap.starts, swap
+        turns.append(turn._replace(removal=swap))
+        current[swap.pack] = Turn(swap.pack, swap.taker, swap, None)
+    return sorted(turns + list(current.values()), key=lambda turn: turn.since)
+
+
+# Something that an actor has to do, and the wings where it begins and ends.
+Duty = namedtuple("Duty", "starts ends from_wing to_wing is_change")
+
+
+def follow_actor(show, actor, turns):
+    """The actor has one pack at a time, speaks with each, and can get to and from every change."""
+    bars, change = show.cast[actor], show.change
+    for last, turn in zip(turns, turns[1:]):
+        assert last.until + change <= turn.since - change, turn
+
+    duties = [Duty(bar.enters, bar.exits, bar.entry, bar.exit, False) for bar in bars]
+    for turn in turns:
+        assert any(bar.speaks and turn.covers(actor, bar) for bar in bars), turn
+        if swap := turn.fitting:
+            duties.append(Duty(turn.since - change, turn.since, swap.on_in, swap.on_in, True))
+        if swap := turn.removal:
+            duties.append(Duty(turn.until, turn.until + change, swap.off_in, swap.off_in, True))
+
+    duties.sort(key=lambda duty: (duty.starts, duty.ends))
+    for last, duty in zip(duties, duties[1:]):
+        crosses = (last.is_change or duty.is_change) and last.to_wing != duty.from_wing
+        assert last.ends + show.cross * crosses <= duty.starts, (actor, last, duty)
+
+
+def audit(seed, actors, scenes, packs, change=90, cross=50):
+    rng = random.Random(seed)
+    show = random_show(rng, actors, scenes, packs, change, cross)
+    chart = write_chart(rng, show)
     run = subprocess.run([os.environ["PROGRAM"]], input=chart, capture_output=True, text=True)
+    try:
+        return check_plan(show, run)
+    except Exception:
+        print(chart)
+        raise
+
+
+def check_plan(show, run):
     assert run.stderr == "", run.stderr
     top, left, right = re.split(r"STAGE \w+ SWAPS\n", run.stdout)
     left, right = read_swaps(left, "L"), read_swaps(right, "R")
-    assert left & right == {swap for swap in left | right if swap.off_in != swap.on_in}
+    swaps = left | right
+    assert left & right == {swap for swap in swaps if swap.off_in != swap.on_in}
 
-    wearers = {pack: (name, 0) for pack, name in re.findall(r"Pack (\d+) onto (\w+)", top)}
-    assert len(wearers) <= packs
-    worn = {name: [] for name in cast}
-    for swap in sorted(left | right):
-        check_swap(swap, cast)
-        assert all(name != swap.taker for name, _ in wearers.values()), swap
-        name, since = wearers[swap.pack]
-        assert name == swap.giver and since <= swap.starts, swap
-        worn[name].append((since, swap.starts))
-        wearers[swap.pack] = (swap.taker, swap.ends)
-    for name, since in wearers.values():
-        worn[name].append((since, math.inf))
+    turns = follow_packs(show, top, swaps)
+    unmiked = []
+    for actor, bars in show.cast.items():
+        own = [turn for turn in turns if turn.actor == actor]
+        follow_actor(show, actor, own)
+        for bar in bars:
+            if bar.speaks and not any(turn.covers(actor, bar) for turn in own):
+                unmiked.append((actor, bar))
 
-    unmiked = [
-        (name, math.floor(bar.enters), math.ceil(bar.exits))
-        for name, bars in cast.items()
-        for bar in bars
-        if bar.speaks and not any(on <= bar.enters and bar.exits <= off for on, off in worn[name])
-    ]
     listed = re.findall(r"!!!  (A\d+) +(\S+) to (\S+)", top)
-    assert sorted(unmiked) == sorted((name, seconds(a), seconds(b)) for name, a, b in listed)
+    expected = [(actor, math.floor(bar.enters), math.ceil(bar.exits)) for actor, bar in unmiked]
+    assert sorted(expected) == sorted((name, seconds(a), seconds(b)) for name, a, b in listed)
     assert run.returncode == (1 if unmiked else 0)
-    return len(left | right)
+    return len(swaps)
 
 
 assert sum(audit(seed, actors=12, scenes=12, packs=seed % 13) for seed in range(100)) > 500
 assert audit(0, actors=60, scenes=30, packs=20) > 200
+
+# Either job may take no time, and a crossing may outlast an appearance.
+for change, cross in [(0, 0), (0, 120), (150, 0), (30, 240)]:
+    assert sum(audit(seed, 12, 12, 1 + seed % 10, change, cross) for seed in range(30)) > 150
+    assert audit(1, 40, 24, 15, change, cross) > 100

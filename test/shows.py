@@ -1,0 +1,57 @@
+"""Makes random shows and their charts, for audit.py.
+
+Times are exact fractions here, so the audit also checks how the program reads and rounds the bars.
+"""
+from collections import namedtuple
+from fractions import Fraction
+
+# `times` has the start of each column, and then the end of the show.
+Show = namedtuple("Show", "packs change cross blocks times cast")
+Scene = namedtuple("Scene", "name heading starts ends columns")
+Bar = namedtuple("Bar", "enters exits entry exit speaks column drawing")
+
+
+def random_show(rng, actors, scenes, packs, change, cross):
+    blocks, times = [], [Fraction(0)]
+    for number in range(scenes):
+        if not blocks or rng.random() < 0.25:
+            blocks.append([])
+        name, length = f"S{number}", rng.randint(100, 600)
+        heading = f"{name} {length}s".ljust(rng.randint(7, 21))
+        starts, first, width = times[-1], len(times) - 1, len(heading)
+        columns = slice(first, first + width)
+        blocks[-1].append(Scene(name, heading, starts, starts + length, columns))
+        times += [starts + Fraction(length * (n + 1), width) for n in range(width)]
+
+    edges = {scene.columns.start for block in blocks for scene in block}
+    cast = {f"A{number}": random_bars(rng, times, edges) for number in range(actors)}
+    return Show(packs, change, cross, blocks, times, cast)
+
+
+def random_bars(rng, times, edges):
+    bars, end, side = [], 0, None
+    while True:
+        # A bar needs no space before it at the edge of a scene.
+        first = end if end in edges and rng.random() < 0.3 else end + rng.randint(1, 35)
+        letter, strokes = rng.choice(["", "", "L", "R"]), rng.choice(["=", "=-", "-"])
+        drawing = letter + "".join(rng.choices(strokes, k=rng.randint(1, 16))) + rng.choice("LR")
+        end = first + len(drawing)
+        if end >= len(times):
+            return bars
+        entry, side = letter or side, drawing[-1]
+        bars.append(Bar(times[first], times[end], entry, side, "=" in drawing, first, drawing))
+
+
+def write_chart(rng, show):
+    """Each block has its rows in a new order, and leaves out some of the blank ones."""
+    lines = [f"packs: {show.packs}", f"change: {show.change}s", f"cross: {show.cross}s"]
+    for block in show.blocks:
+        lines.append("|".join(["", *(scene.heading for scene in block), ""]))
+        for name in rng.sample(list(show.cast), len(show.cast)):
+            row = ""
+            for bar in show.cast[name]:
+                row = row.ljust(bar.column) + bar.drawing
+            cells = [row.ljust(len(show.times))[scene.columns] for scene in block]
+            if "".join(cells).strip() or rng.random() < 0.3:
+                lines.append("|".join([name, *cells, ""]))
+    return "\n".join(lines)
