@@ -7,9 +7,12 @@ import re
 import subprocess
 from collections import namedtuple
 
-from shows import random_show, write_chart
+from shows import random_show, scene_at, stopwatch, write_chart
 
 Swap = namedtuple("Swap", "starts ends pack giver taker off_in on_in")
+SWAP_HEADING = ["Start", "Done", "Scene", "Pack", "Job", "First due on"]
+WARNING_ROW = r"!!!  (A\d+) +(\S+) to (\S+) +enters in (\S+)"
+SUMMARY = r"(\d+) of (\d+) packs? in use, with (\d+) swaps?\. .* takes (\S+) and a crossing (\S+)\."
 
 
 class Turn(namedtuple("Turn", "pack actor fitting removal")):
@@ -31,16 +34,41 @@ def seconds(time):
     return sum(int(part) * 60**n for n, part in enumerate(reversed(time.split(":"))))
 
 
-def read_swaps(section, wing):
+def read_swaps(show, section, wing):
+    heading, *rows = [re.split(r"  +", line.strip()) for line in section.strip().splitlines()]
+    assert heading == (SWAP_HEADING if rows else ["None."])
     swaps = []
-    for line in section.strip().splitlines()[1:]:
-        starts, ends, _, pack, job, _ = re.split(r"  +", line.strip())
-        giver, taker = re.findall(r"A\d+", job)
-        off_in = (re.findall(r"FROM (.)", job) or [wing])[0]
-        on_in = (re.findall(r"CARRY (.)", job) or [wing])[0]
-        swaps.append(Swap(seconds(starts), seconds(ends), pack, giver, taker, off_in, on_in))
+    for starts, ends, scene, pack, job, first_due in rows:
+        swap = Swap(seconds(starts), seconds(ends), pack, *read_job(job, wing))
+        assert scene == scene_at(show, swap.starts).name, swap
+        assert first_due == first_due_on(show, swap), swap
+        swaps.append(swap)
     assert swaps == sorted(swaps, key=lambda swap: swap.starts)
+    assert len(set(swaps)) == len(swaps)
     return set(swaps)
+
+
+def read_job(job, wing):
+    """Returns the giver, the taker, and the wings where the pack comes off and goes on."""
+    giver, taker = re.findall(r"A\d+", job)
+    far = {"L": "RIGHT", "R": "LEFT"}[wing]
+    wings = {
+        f"Off {giver}, onto {taker}": (wing, wing),
+        f"Off {giver}, CARRY {far} for {taker}": (wing, far[0]),
+        f"FROM {far} (off {giver}), onto {taker}": (far[0], wing),
+    }
+    return giver, taker, *wings[job]
+
+
+def first_due_on(show, swap):
+    entrances = [
+        (actor, math.floor(bar.enters))
+        for actor in (swap.taker, swap.giver)
+        for bar in show.cast[actor]
+        if bar.exits > swap.starts
+    ]
+    actor, time = min(entrances, key=lambda entrance: entrance[1])
+    return f"{actor} at {stopwatch(time)}"
 
 
 def check_swap(show, swap):
@@ -92,6 +120,32 @@ def follow_actor(show, actor, turns):
         assert last.ends + show.cross * crosses <= duty.starts, (actor, last, duty)
 
 
+def check_warning(show, top, unmiked):
+    """The plan begins with the appearances that have no microphone, in order of entrance."""
+    title, *lines = top.split("\n\n")[0].splitlines()
+    if not unmiked:
+        assert (title, lines) == ("Every speaking appearance has a microphone.", [])
+        return
+
+    have = "APPEARANCE HAS" if len(unmiked) == 1 else "APPEARANCES HAVE"
+    assert title == f"!!!  {len(unmiked)} SPEAKING {have} NO MICROPHONE"
+    listed = []
+    for line in lines[1:]:
+        actor, enters, exits, scene = re.fullmatch(WARNING_ROW, line).groups()
+        listed.append((seconds(enters), seconds(exits), actor, scene))
+    assert listed == sorted(listed, key=lambda row: row[0])
+    assert sorted(listed) == sorted(
+        (math.floor(bar.enters), math.ceil(bar.exits), actor, scene_at(show, bar.enters).name)
+        for actor, bar in unmiked
+    )
+
+
+def check_summary(show, top, turns, swaps):
+    counts = len({turn.pack for turn in turns}), show.packs, len(swaps)
+    times = stopwatch(show.change), stopwatch(show.cross)
+    assert re.findall(SUMMARY, top) == [(*map(str, counts), *times)]
+
+
 def audit(seed, actors, scenes, packs, change=90, cross=50):
     rng = random.Random(seed)
     show = random_show(rng, actors, scenes, packs, change, cross)
@@ -107,7 +161,7 @@ def audit(seed, actors, scenes, packs, change=90, cross=50):
 def check_plan(show, run):
     assert run.stderr == "", run.stderr
     top, left, right = re.split(r"STAGE \w+ SWAPS\n", run.stdout)
-    left, right = read_swaps(left, "L"), read_swaps(right, "R")
+    left, right = read_swaps(show, left, "L"), read_swaps(show, right, "R")
     swaps = left | right
     assert left & right == {swap for swap in swaps if swap.off_in != swap.on_in}
 
@@ -120,9 +174,8 @@ def check_plan(show, run):
             if bar.speaks and not any(turn.covers(actor, bar) for turn in own):
                 unmiked.append((actor, bar))
 
-    listed = re.findall(r"!!!  (A\d+) +(\S+) to (\S+)", top)
-    expected = [(actor, math.floor(bar.enters), math.ceil(bar.exits)) for actor, bar in unmiked]
-    assert sorted(expected) == sorted((name, seconds(a), seconds(b)) for name, a, b in listed)
+    check_warning(show, top, unmiked)
+    check_summary(show, top, turns, swaps)
     assert run.returncode == (1 if unmiked else 0)
     return len(swaps)
 

@@ -55,3 +55,13 @@ def write_chart(rng, show):
             if "".join(cells).strip() or rng.random() < 0.3:
                 lines.append("|".join([name, *cells, ""]))
     return "\n".join(lines)
+
+
+def scene_at(show, time):
+    scenes = [scene for block in show.blocks for scene in block]
+    return [scene for scene in scenes if scene.starts <= time][-1]
+
+
+def stopwatch(time):
+    hours, minutes, seconds = time // 3600, time // 60 % 60, int(time % 60)
+    return f"{hours}:{minutes:02}:{seconds:02}" if hours else f"{minutes}:{seconds:02}"
