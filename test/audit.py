@@ -7,6 +7,7 @@ import re
 import subprocess
 from collections import namedtuple
 
+from pack_chart import check_chart
 from shows import random_show, scene_at, stopwatch, write_chart
 
 Swap = namedtuple("Swap", "starts ends pack giver taker off_in on_in")
@@ -176,6 +177,7 @@ def check_plan(show, run):
 
     check_warning(show, top, unmiked)
     check_summary(show, top, turns, swaps)
+    check_chart(show, top, turns, unmiked)
     assert run.returncode == (1 if unmiked else 0)
     return len(swaps)
 
