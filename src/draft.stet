@@ -10,6 +10,7 @@ import ./plan { Route, Swap }
 
 pub data Draft {
   routes: List<Route> = [],
+  links: List<List<Link>> = [],  // the one behind each swap of each route
   cost: Cost,
   swap_before: Map<Size, Swap> = Map(),  // by need
   swap_after: Map<Size, Swap> = Map(),
@@ -24,21 +25,37 @@ pub fn best(needs: [Need], links: [TimedLink], packs: Size) -> Draft {
   found = flow.cheapest(steps.map(step => step.arc), sink, packs)
   var draft = Draft { cost: found.cost }
   for path in found.paths {
-    var route = Route { first_wearer: needs[need_at(steps[path[0]].arc.to)].actor }
-    for at in path {
-      swap = steps[at].swap else continue
-      route.swaps.push(swap)
-      draft.swap_after[need_at(steps[at].arc.from)] = swap
-      draft.swap_before[need_at(steps[at].arc.to)] = swap
-    }
-
-    draft.routes.push(route)
+    first_wearer = needs[need_at(steps[path[0]].arc.to)].actor
+    draft.add_route(first_wearer, path.filter_map(at => links[try steps[at].link]))
   }
 
   draft
 }
 
-type Step { arc: Arc, swap: Swap? = none }
+// The same swaps, at other times.
+pub fn Draft.retimed(self, choose_time: fn(Link) -> TimedLink) -> Draft {
+  var draft = Draft { cost: @cost }
+  for pack, route in @routes {
+    draft.add_route(route.first_wearer, @links[pack].map(link => choose_time(link)))
+  }
+
+  draft
+}
+
+fn Draft.add_route(edit self, first_wearer: Size, links: [TimedLink]) {
+  var route = Route { first_wearer }
+  for TimedLink { link, starts } in links {
+    swap = link.window.swap_at(starts)
+    route.swaps.push(swap)
+    @swap_after[link.from_need] = swap
+    @swap_before[link.to_need] = swap
+  }
+
+  @routes.push(route)
+  @links.push(links.map(timed => timed.link))
+}
+
+type Step { arc: Arc, link: Size? = none }
 
 // A pack starts at an actor's first need and ends at a last one. That loses nothing, since an actor
 // who would wear a spare from the start, or to the end, could keep one pack instead.
@@ -56,11 +73,11 @@ fn steps_of(needs: [Need], links: [TimedLink], sink: Size) -> List<Step> {
     steps.push(Step { arc: Arc { from: exit_node(at), to: kept_until } })
   }
 
-  for TimedLink { link, starts } in links {
-    swap = link.window.swap_at(starts)
-    cost = Cost { swaps: 1, crossings: if swap.off_in == swap.on_in { 0 } else { 1 } }
+  for at, timed in links {
+    link = timed.link
+    cost = Cost { swaps: 1, crossings: if link.window.off_in == link.window.on_in { 0 } else { 1 } }
     arc = Arc { from: exit_node(link.from_need), to: entrance_node(link.to_need), cost }
-    steps.push(Step { arc, swap })
+    steps.push(Step { arc, link: at })
   }
 
   steps

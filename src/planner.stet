@@ -33,7 +33,8 @@ pub fn make_plan(show: Show, effort: Size = default_effort) -> Outcome {
 
   all_needs = needs.find(show)
   (best, unexplored) = search(show, all_needs, effort)
-  plan = Plan.checked(show, best.routes) else panic("the planner broke a rule")
+  routes = without_needless_delays(best, all_needs, show).routes
+  plan = Plan.checked(show, routes) else panic("the planner broke a rule")
   fewest_unmiked = unexplored.map(branch => branch.least_cost.unmiked).min() else best.cost.unmiked
   Outcome { plan, may_cover_more: best.cost.unmiked - fewest_unmiked }
 }
@@ -64,6 +65,21 @@ fn search(show: Show, all_needs: [Need], effort: Size) -> (Draft, List<Branch>) 
   }
 
   (best else panic("a branch with no swaps left has no clashes"), branches)
+}
+
+// A branch may delay a fitting for a removal that its final draft doesn't have. So this starts
+// again from the earliest times, and delays only for the draft's own clashes.
+fn without_needless_delays(best: Draft, all_needs: [Need], show: Show) -> Draft {
+  var branch = Branch { least_cost: best.cost }
+  loop {
+    candidate = best.retimed(link => {
+      branch.choose_time(link, all_needs, show) else panic("no swap gets later than it was")
+    })
+
+    clashes = find_clashes(candidate, all_needs, show)
+    if clashes.is_empty() { return candidate }
+    for Clash { need, wing, free_at } in clashes { branch.fit_from[(need, wing)] = free_at }
+  }
 }
 
 // A swap starts as early as the branch allows, which leaves the crew the most time in hand.

@@ -64,6 +64,12 @@ test "an actor who crosses the stage between two packs needs no time to cross be
   expect outcome.swaps() == [(120, 0, 1), (300, 2, 0)]
 }
 
+// The first draft has actor 1 give up a pack until 13, but in the end they have none to give.
+test "a swap doesn't wait for one that the search has dropped" {
+  rows = ["      ===L   =L", "       ===L     ==L", "   ==L      ==L", "       =L =L"]
+  expect plan_for(3, rows).swaps() == [(12, 3, 1)]
+}
+
 // Actors 0 and 2 are never offstage together, so all four are covered only if actor 1 wears two.
 const needs_two_on_one: [Str] = ["=L  ----------------L", "=L            =L", "-------L   =L"]
 

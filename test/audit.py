@@ -121,6 +121,22 @@ def follow_actor(show, actor, turns):
         assert last.ends + show.cross * crosses <= duty.starts, (actor, last, duty)
 
 
+def earliest_start(show, swap, swaps):
+    """When both are offstage, and the taker can be in the wing by the time that the pack is."""
+    carry = show.cross * (swap.off_in != swap.on_in)
+    bars = show.cast[swap.giver] + show.cast[swap.taker]
+    both_off = max(bar.exits for bar in bars if bar.exits <= swap.starts)
+    leaves = [(bar.exits, bar.exit) for bar in show.cast[swap.taker] if bar.exits <= swap.starts]
+    if not leaves:
+        return math.ceil(both_off)
+
+    time, wing = leaves[-1]
+    for other in swaps:
+        if other.giver == swap.taker and time <= other.starts <= swap.ends:
+            time, wing = other.starts + show.change, other.off_in
+    return math.ceil(max(both_off, time + show.cross * (wing != swap.on_in) - carry))
+
+
 def check_warning(show, top, unmiked):
     """The plan begins with the appearances that have no microphone, in order of entrance."""
     title, *lines = top.split("\n\n")[0].splitlines()
@@ -167,6 +183,9 @@ def check_plan(show, run):
     assert left & right == {swap for swap in swaps if swap.off_in != swap.on_in}
 
     turns = follow_packs(show, top, swaps)
+    for swap in swaps:
+        assert swap.starts == earliest_start(show, swap, swaps), swap
+
     unmiked = []
     for actor, bars in show.cast.items():
         own = [turn for turn in turns if turn.actor == actor]
