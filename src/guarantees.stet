@@ -14,6 +14,10 @@ spec fn is_onstage(actor: Actor, second: Int) -> Bool {
   any bar in actor.appearances { bar.enters <= second < bar.exits }
 }
 
+spec fn is_midway(actor: Actor, time: Int) -> Bool {
+  any bar in actor.appearances { bar.enters < time < bar.exits }
+}
+
 pub proof fn nobody_is_onstage_in_a_swap(plan: Plan, pack: Size, second: Int) {
   require pack < plan.routes.size
   claim every swap in plan.routes[pack].swaps {
@@ -21,6 +25,12 @@ pub proof fn nobody_is_onstage_in_a_swap(plan: Plan, pack: Size, second: Int) {
       not is_onstage(plan.show.actors[swap.giver], second)
         and not is_onstage(plan.show.actors[swap.taker], second)
     }
+  }
+
+  // A swap that takes no time has no such second, and still can't be in the middle of a bar.
+  claim every swap in plan.routes[pack].swaps {
+    not is_midway(plan.show.actors[swap.giver], swap.starts)
+      and not is_midway(plan.show.actors[swap.taker], swap.starts)
   }
 }
 

@@ -178,6 +178,14 @@ spec fn is_on_in_time(route: Route, swaps_done: Int, actor: Int, bar: Appearance
   last.taker == actor and last.ends <= bar.enters
 }
 
+pub spec fn Plan.mikes_every_line(self) -> Bool {
+  every actor, row in @show.actors {
+    every bar in row.appearances {
+      if bar.is_speaking { @is_miked_throughout(actor, bar) }
+    }
+  }
+}
+
 // Every appearance that lacks a microphone, with its actor.
 pub fn Plan.unmiked(self) -> List<(Size, Appearance)> {
   claim every actor, row in @show.actors {
@@ -187,6 +195,11 @@ pub fn Plan.unmiked(self) -> List<(Size, Appearance)> {
   }
 
   claim every (actor, bar) in result { bar.is_speaking and not @is_miked_throughout(actor, bar) }
+  claim every (actor, bar) in result {
+    actor < @show.actors.size and @show.actors[actor].appearances.has(bar)
+  }
+
+  claim result.is_empty() == @mikes_every_line()
 
   var found = List<(Size, Appearance)>()
   for actor, row in @show.actors {

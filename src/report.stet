@@ -9,14 +9,18 @@ import ./show { Wing }
 import ./swap_list
 
 pub fn write(outcome: Outcome) -> Text {
+  claim result.starts_with(if outcome.plan.mikes_every_line() { "Every" } else { "!!!" })
+
   plan = outcome.plan
-  var sections: List<Text> = [coverage(outcome), summary(plan), pack_chart.write(plan)]
+  var sections: List<Text> = [summary(plan), pack_chart.write(plan)]
   if not plan.routes.is_empty() { sections.push(first_fittings(plan)) }
   for wing in Wing.all { sections.push(swap_list.write(plan, wing)) }
-  sections.join("\n")
+  coverage(outcome) + "\n" + sections.join("\n")
 }
 
 fn coverage(outcome: Outcome) -> Text {
+  claim result.starts_with(if outcome.plan.mikes_every_line() { "Every" } else { "!!!" })
+
   show = outcome.plan.show
   unmiked = outcome.plan.unmiked().sorted_by(((_, bar)) => bar.enters)
   if unmiked.is_empty() { return "Every speaking appearance has a microphone.\n" }
