@@ -80,22 +80,26 @@ Start   Done  Scene   Pack  Job                          First due on
 
 Times count from the start of the show. A pack comes off in the wing where its wearer left, and goes on in the wing where the next will enter. Both actors are offstage from Start to Done.
 
-The plan leaves as few speaking appearances uncovered as it can. Among equals, it prefers the least time uncovered, then the fewest swaps, then the fewest crossings. On a very large chart the search may be cut short, and the plan says so if that could have cost an appearance its microphone. A cast of 40 in 24 scenes takes a second or two, and 200 in 80 scenes about ten.
+The plan leaves as few speaking appearances uncovered as it can. Among equals, it prefers the least time uncovered, then the fewest swaps, then the fewest crossings. On a very large chart the search may be cut short, and the plan says so if that could have cost an appearance its microphone. A cast of 40 in 24 scenes takes a second or two, and 200 in 80 scenes ten to twenty.
 
 ## How far to trust it
 
 **Checked on every run,** before anything is printed. A plan that failed would stop the program.
-- No microphone is on two actors at once.
+- No microphone is on two actors at once, and no more packs are used than there are.
+- Nobody has two packs, from when one starts to go on until it's all the way off.
 - Both actors are offstage for the whole of a swap.
-- Every swap allows the changing time, and the crossing time if it goes between wings.
-- No more packs are used than there are.
-- Swaps are in the wings that the actors use, and nobody wears two packs.
+- A pack comes off in the wing where the chart has its giver leave, and goes on where it has the taker enter, if it says. Every swap allows the changing time, and the crossing time too if those wings differ.
+- An actor has time to cross between a change and their last exit or next entrance, and between giving up one pack and getting the next in the same break. An entrance whose side isn't known counts as the far side.
 
 **Proved.**
-- Any plan that passes that check keeps the first four of those rules.
-- The list of appearances with no microphone has every speaking appearance that isn't covered from entrance to exit, and none that's silent or covered.
+- Any plan that passes that check keeps all of those rules. src/guarantees.stet states them apart from the check.
+- Given two actors' breaks, the planner finds just the times when a swap would fit, and the check accepts each such swap by itself.
+- The list of appearances with no microphone has every speaking appearance that isn't covered from entrance to exit, and nothing else. The report begins with `!!!` exactly when there is one.
 - Rounding a column's time to whole seconds never shortens it.
 
+The proofs about a plan start from the chart as it was read. Apart from that `!!!`, they stop before the plan is turned into text.
+
 **Only tested.**
-- Reading the chart and printing the plan, including that list. test/audit.py follows printed plans as a crew would, on random shows.
-- That the plan is the best one, and that actors have time to change wings themselves. Small shows are compared with src/model.tests, which tries every plan.
+- Reading the chart, printing the plan, and the exit codes. test/audit.py follows printed plans as a crew would, on random shows of many blocks and up to 60 actors. It reads the warning, the summary, each mark of the chart by microphone and each column of the swap lists, and follows every pack and actor through the show.
+- That the planner always ends with a whole plan that passes the check, that a pack goes only to someone who speaks with it, and that each swap starts as early as it can. The audit covers these too.
+- That the plan is the best one, or says how many more appearances might have been covered. Only shows of up to four actors are compared with src/model.tests, which tries every plan. The routing of many packs is tested by itself, on random networks.
