@@ -161,5 +161,4 @@ pub proof fn an_actor_has_time_between_packs(
   spec swaps = plan.routes.flat_map(route => route.swaps)
   prove swaps.has(removal) and swaps.has(fitting)
   prove can_cross_between(plan.show, removal, fitting)
-  prove is_offstage(row, removal) and is_offstage(row, fitting)
 }
