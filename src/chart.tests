@@ -46,6 +46,10 @@ test "mistakes in headings" {
   expect parse("| A 4294967295s | B 1s |") fails :at_line(1, :show_too_long)
 }
 
+test "a length with a space in it isn't cut down to its last part" {
+  expect parse(settings + "| Harbor 8m 30s |\nAda|==L            |") fails :at_line(4, _)
+}
+
 test "text that can't be lined up or printed is refused" {
   expect parse("|\tInn 6m |") fails :at_line(1, :tab)
   expect parse("| \u{1b}[2J 6m |") fails :at_line(1, :control_character)
