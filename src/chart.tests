@@ -50,6 +50,36 @@ test "a length with a space in it isn't cut down to its last part" {
   expect parse(settings + "| Harbor 8m 30s |\nAda|==L            |") fails :at_line(4, _)
 }
 
+// None if the heading is refused.
+fn scene_of(heading: Str) -> Scene? {
+  show = parse(settings + "|{heading}|\nAda|{" ".repeat(heading.size)}|") catch _ { return none }
+  show.blocks[0].scenes[0]
+}
+
+test "a scene gets all the time in its heading, or is refused" (hours: u8, minutes: u8, rest: u8) {
+  (h, m) = each(("h", "m"), ("H", "M"), ("hr", "min"), (" hrs", " mins"), (" hours", " minutes"))
+  gap = each("", " ", "  ", ", ")
+  (written, total) = each(
+    ("{minutes}{m}{gap}{rest}s", Int(minutes) * 60 + rest),
+    ("{hours}{h}{gap}{minutes}m", Int(hours) * 3600 + Int(minutes) * 60),
+    ("{hours}{h}{gap}{minutes}m{rest}s", Int(hours) * 3600 + Int(minutes) * 60 + rest),
+    ("{hours}h{minutes}{m}{gap}{rest}s", Int(hours) * 3600 + Int(minutes) * 60 + rest),
+  )
+
+  found = scene_of("Act 2 {written}").map(scene => (scene.name, Int(scene.ends)))
+  if h == "h" and gap == "" and total > 0 {
+    expect found == ("Act 2", total)
+  } else {
+    expect found is none
+  }
+}
+
+test "a scene's name may end in anything that couldn't begin its length" {
+  name = each("Act 2", "Scene 3a", "The 1920s", "Sam", "Final hour", "Noah", "Ballroom 3m:")
+  expect scene_of("{name} {each("45s", "8m", "1h5m")}")?.name == name
+  expect scene_of("The 100m 8m")?.name == "The 100m"
+}
+
 test "text that can't be lined up or printed is refused" {
   expect parse("|\tInn 6m |") fails :at_line(1, :tab)
   expect parse("| \u{1b}[2J 6m |") fails :at_line(1, :control_character)
