@@ -65,7 +65,7 @@ fn Reader.read_headings(edit self, headings: [Str]) {
   }
 
   for heading in headings {
-    (name, length) = parse_heading(heading) else fail Problem.bad_heading(heading.trim())
+    (name, length) = parse_heading(heading)
     ends = Seconds.of(starts + length) else fail Problem.show_too_long
     width = unicode.display_width(heading)
     scenes.push(Scene { name, heading, starts, ends, first_column, width })
@@ -77,10 +77,15 @@ fn Reader.read_headings(edit self, headings: [Str]) {
   @keys_in_block.clear()
 }
 
-fn parse_heading(heading: Str) -> (Str, Seconds)? {
-  (name, last_word) = heading.trim().cut_last(' ')
-  length = try clock.parse_length(try last_word)
-  if length > 0 { (name.trim(), length) } else { none }
+fn parse_heading(heading: Str) -> (Str, Seconds) {
+  text = heading.trim()
+  (name, some(last_word)) = text.cut_last(' ') else fail Problem.bad_heading(text)
+  length = clock.parse_length(last_word) else fail Problem.bad_heading(text)
+
+  // In "Scene 3h 5m", there's no telling whether the 3h is part of the name.
+  if clock.could_run_on(name, last_word) { fail Problem.split_length(text) }
+  if length == 0 { fail Problem.bad_heading(text) }
+  (name.trim(), length)
 }
 
 fn Reader.read_actor(edit self, line: Int, name: Str, cells: [Str]) {

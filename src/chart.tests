@@ -47,7 +47,9 @@ test "mistakes in headings" {
 }
 
 test "a length with a space in it isn't cut down to its last part" {
-  expect parse(settings + "| Harbor 8m 30s |\nAda|==L            |") fails :at_line(4, _)
+  expect mistake_in("| Harbor 8m 30s |\nAda|==L            |")
+    == `line 4: "Harbor 8m 30s" seems to have two lengths: join them, as in "Inn 6m30s", `
+      + "or put a colon after the name"
 }
 
 // None if the heading is refused.

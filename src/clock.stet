@@ -1,5 +1,7 @@
 // Lengths of time as a chart gives them, and times as a plan prints them.
 
+import unicode
+
 // A length of time, or a time since the show began. The bound, 136 years, keeps sums in range.
 pub type Seconds = Int where 0 <= it <= 0xffff_ffff
 
@@ -18,6 +20,19 @@ pub fn parse_length(text: Str) -> Seconds? {
   }
 
   if rest.is_empty() { total } else { none }
+}
+
+// Whether `before` ends in a larger unit than `length` has, as "Inn 8 min" does before "30s".
+pub fn could_run_on(before: Str, length: Str) -> Bool {
+  words = unicode.trim_where(before, char => char.is_space() or char == ',')
+  (number, unit) = unicode.split_suffix_where(words, char => unicode.is_letter(char))
+  if unicode.trim(number).bytes.last() is not some('0'..='9') { return false }
+
+  match unit.lower_ascii() {
+    "h" | "hr" | "hrs" | "hour" | "hours" => not length.has('h')
+    "m" | "min" | "mins" | "minute" | "minutes" => not length.has('h') and not length.has('m')
+    else => false
+  }
 }
 
 // Writes a time as a stopwatch shows it: 4:05, or 1:04:05 after the first hour.

@@ -17,6 +17,7 @@ pub type Problem =
   | repeated_setting(Setting)
   | unclosed_row
   | bad_heading(Text)
+  | split_length(Text)
   | show_too_long
   | actor_before_headings
   | repeated_actor(Text)
@@ -51,6 +52,9 @@ fn Problem.message(self) -> Text {
     :unclosed_row => "a row needs a | before and after each scene, and nothing after the last"
     :bad_heading(heading) =>
       "\"{heading}\" should be a scene's name and length, as in \"Inn 6m30s\""
+    :split_length(heading) =>
+      "\"{heading}\" seems to have two lengths: join them, as in \"Inn 6m30s\", "
+        + "or put a colon after the name"
     :show_too_long => "the scenes add up to more time than can be counted"
     :actor_before_headings => "scene headings come first, in a row that begins with \"Scene |\""
     :repeated_actor(name) => "{name} already has a row under these headings"
