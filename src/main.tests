@@ -95,3 +95,20 @@ test "the plan says when the search was cut short" {
   outcome = planner.Outcome { ..planner.make_plan(chart.parse(sample)), may_cover_more: 1 }
   expect report.write(outcome).contains("cut short. Another plan might cover up to 1 more.\n")
 }
+
+test "a no-break space in a name doesn't get a pack taken off its actor onstage" with scenarios {
+  with_tool(() => {
+    run = run_command("", input: """
+      packs: 1
+      change: 2m
+      cross: 0s
+              |A 4m|
+      Mary Ann|===L|
+              |B 4m|C 4m|
+      Mary\u{a0}Ann|---L|    |
+      Ben     |    |===L|
+      """)
+
+    expect run.exit_code == 1 and run.stdout.contains("with 0 swaps")
+  })
+}
