@@ -151,3 +151,29 @@ test "a name that begins with # isn't a comment" {
   show = parse(settings + "|A 4m|\n# Ada|=L  |\n#2 Sailor|=L  |\n####")
   expect show.actors.map(actor => actor.name) == ["#2 Sailor"]
 }
+
+fn cast_size(in_one_block: Str, in_the_next: Str) -> Int {
+  parse(settings + "|A 4m|\n{in_one_block}|=L  |\n|B 4m|\n{in_the_next}|=L  |").actors.size
+}
+
+table Blank | typed: Str {
+  space     | " "
+  no_break  | "\u{a0}"
+  thin      | "\u{2009}"
+  wide      | "\u{3000}"
+}
+
+table Unseen | typed: Str {
+  zero_width | "\u{200b}"
+  joiner     | "\u{2060}"
+  soft_break | "\u{ad}"
+  file_mark  | "\u{feff}"
+}
+
+test "names that read the same are one actor" (first: Blank, more: [Blank], marks: [Unseen]) {
+  gap = first.typed + more.map(blank => blank.typed).join("")
+  unseen = marks.map(mark => mark.typed).join("")
+  name = "{unseen}{gap}{each("Zoë", "ZOE\u{308}")}{gap}{unseen}{gap}A{unseen}nn{gap}{unseen}"
+  expect cast_size("Zoë Ann", name) == 1
+  expect cast_size(each("ZoëAnn", "Zoe Ann", "Zoë Ann 2", "Zoë A nn"), name) == 2
+}
