@@ -37,9 +37,18 @@ fn Reader.read_line(edit self, number: Int, bytes: [u8]) {
   (name, some(rest)) = line.cut('|') else return @read_setting(line)
   inside = rest.strip_suffix("|") else fail Problem.unclosed_row
   cells = inside.split('|').list()
-  actor = unicode.trim(name)
-  is_headings = actor.is_empty() or actor.equals_no_case_ascii("Scene")
-  if is_headings { @read_headings(cells) } else { @read_actor(number, actor, cells) }
+  if key_of(name) is "" | "scene" { return @read_headings(cells) }
+  @read_actor(number, unicode.trim(name), cells)
+}
+
+// Names that read the same have the same key, whatever their case and spacing.
+fn key_of(name: Str) -> Text {
+  var visible = ""
+  for char in name.chars {
+    if not unicode.is_default_ignorable(char) { visible.push_char(char) }
+  }
+
+  unicode.name_key(unicode.words(visible).join(" "))
 }
 
 fn Reader.read_setting(edit self, line: Str) {
@@ -90,7 +99,7 @@ fn parse_heading(heading: Str) -> (Str, Seconds) {
 
 fn Reader.read_actor(edit self, line: Int, name: Str, cells: [Str]) {
   block = @blocks.last() else fail Problem.actor_before_headings
-  key = unicode.name_key(name)
+  key = key_of(name)
   if not @keys_in_block.add(key) { fail Problem.repeated_actor(name) }
   if cells.size != block.scenes.size {
     fail Problem.wrong_cell_count(cells.size, block.scenes.size)

@@ -177,3 +177,8 @@ test "names that read the same are one actor" (first: Blank, more: [Blank], mark
   expect cast_size("Zoë Ann", name) == 1
   expect cast_size(each("ZoëAnn", "Zoe Ann", "Zoë Ann 2", "Zoë A nn"), name) == 2
 }
+
+test "a row of headings is known in the same way as a name" {
+  show = parse(settings + "|A 4m|\nAda|=L  |\n\u{feff}{each("", "SCENE ")}|B 4m|")
+  expect show.blocks.size == 2
+}
