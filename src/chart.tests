@@ -182,3 +182,7 @@ test "a row of headings is known in the same way as a name" {
   show = parse(settings + "|A 4m|\nAda|=L  |\n\u{feff}{each("", "SCENE ")}|B 4m|")
   expect show.blocks.size == 2
 }
+
+test "an actor's row doesn't vanish into the comment above it" {
+  expect mistake_in("|A 4m|\nAda|=L  |\n# The sailors\rBen|=L  |") != "nothing"
+}
