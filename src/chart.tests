@@ -186,3 +186,17 @@ test "a row of headings is known in the same way as a name" {
 test "an actor's row doesn't vanish into the comment above it" {
   expect mistake_in("|A 4m|\nAda|=L  |\n# The sailors\rBen|=L  |") != "nothing"
 }
+
+// Unicode's mandatory line breaks.
+const line_ends: [Str] = ["\n", "\r\n", "\r", "\u{b}", "\u{c}", "\u{85}", "\u{2028}", "\u{2029}"]
+
+test "however a line ends, the next row is read or the chart is refused" {
+  above = each("", "#", "# A\tnote", "## A note", "# Cy|=L  |", "Ada|=L  |")
+  end = each(line_ends)
+  found = parse("{settings}|A 4m|\nEve|=L  |\n{above}{end}Ben|=L  |") catch _ {
+    expect not end.has('\n')
+    return
+  }
+
+  expect found.actors.any(actor => actor.name == "Ben")
+}
