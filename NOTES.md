@@ -26,4 +26,4 @@
 - Names match from block to block whatever their case, the width of their spaces and any invisible characters. No actor can be called Scene.
 - A comment is a line whose `#` stands alone, so `#2 Sailor` is an actor.
 - A heading whose name ends in a larger unit than its length has, such as `Harbor 8m 30s` or `Inn 1 hr 5m`, is refused, since that could be one length. `Scene 3h: 5m` and `The 1920s 8m` are fine.
-- A chart is refused at its first mistake. That includes a scene that isn't as wide as its heading, a tab within a line, and two bars of one actor that overlap once they're rounded to seconds.
+- A chart is refused at its first mistake. That includes a scene that isn't as wide as its heading, a tab within a line, a line break other than LF or CR LF (even in a comment), and two bars of one actor that overlap once they're rounded to seconds.

@@ -26,6 +26,9 @@ pub fn parse(chart: [u8]) -> Show {
 }
 
 fn Reader.read_line(edit self, number: Int, bytes: [u8]) {
+  // An editor would show two lines here, and the second mustn't be skipped as part of a comment.
+  if bytes.trim().utf8_lossy().chars.any(char => is_line_break(char)) { fail Problem.line_break }
+
   // A comment's # stands alone, so that "#2 Sailor" isn't dropped from the cast unnoticed.
   first_word = bytes.words().first() else return
   if first_word.all(byte => byte == '#') { return }
@@ -39,6 +42,10 @@ fn Reader.read_line(edit self, number: Int, bytes: [u8]) {
   cells = inside.split('|').list()
   if key_of(name) is "" | "scene" { return @read_headings(cells) }
   @read_actor(number, unicode.trim(name), cells)
+}
+
+fn is_line_break(char: Char) -> Bool {
+  char is '\r' | '\u{b}' | '\u{c}' | '\u{85}' | '\u{2028}' | '\u{2029}'
 }
 
 // Names that read the same have the same key, whatever their case and spacing.

@@ -184,7 +184,7 @@ test "a row of headings is known in the same way as a name" {
 }
 
 test "an actor's row doesn't vanish into the comment above it" {
-  expect mistake_in("|A 4m|\nAda|=L  |\n# The sailors\rBen|=L  |") != "nothing"
+  expect parse("|A 4m|\nAda|=L  |\n# The sailors\rBen|=L  |") fails :at_line(3, :line_break)
 }
 
 // Unicode's mandatory line breaks.

@@ -11,6 +11,7 @@ pub table Setting | example: Str {
 pub type Problem =
   | not_utf8
   | tab
+  | line_break
   | control_character
   | unknown_line
   | bad_setting(Setting)
@@ -45,6 +46,7 @@ fn Problem.message(self) -> Text {
   match self {
     :not_utf8 => "this isn't UTF-8 text"
     :tab => "a tab has no fixed width, so use spaces"
+    :line_break => "there's an unusual line break here, so retype it or save with LF line endings"
     :control_character => "there's a control character here"
     :unknown_line => "expected \"packs:\", \"change:\", \"cross:\" or a row divided by |"
     :bad_setting(setting) => "expected something like \"{setting.example}\""
