@@ -10,6 +10,29 @@ pub proof fn no_pack_is_on_two_actors(plan: Plan, pack: Size, first: Size, secon
     <= plan.routes[pack].turn(second, plan.show.ends()).from
 }
 
+// As a crew would see it: the pack was put on the actor, and no job since has taken it off them.
+spec fn is_wearing(route: Route, actor: Int, second: Int) -> Bool {
+  any done in 0..route.swaps.size + 1 {
+    is_put_on(route, done, actor, second) and every later in done..route.swaps.size {
+      route.swaps[later].giver != actor or second < route.swaps[later].starts
+    }
+  }
+}
+
+pub proof fn a_pack_has_one_wearer(plan: Plan, pack: Size, one: Int, other: Int, second: Int) {
+  require pack < plan.routes.size, one != other
+  claim not (is_wearing(plan.routes[pack], one, second)
+    and is_wearing(plan.routes[pack], other, second))
+}
+
+// So the giver, whom the proofs below keep offstage, is the one who has the pack.
+pub proof fn a_pack_comes_off_its_wearer(plan: Plan, pack: Size) {
+  require pack < plan.routes.size
+  claim every at, swap in plan.routes[pack].swaps {
+    is_put_on(plan.routes[pack], at, swap.giver, swap.starts)
+  }
+}
+
 spec fn is_onstage(actor: Actor, second: Int) -> Bool {
   any bar in actor.appearances { bar.enters <= second < bar.exits }
 }

@@ -167,15 +167,15 @@ pub fn Plan.lacks_microphone(self, actor: Size, appearance: Appearance) -> Bool 
 spec fn Plan.is_miked_throughout(self, actor: Int, bar: Appearance) -> Bool {
   any route in @routes {
     any done in 0..route.swaps.size + 1 {
-      is_on_in_time(route, done, actor, bar)
+      is_put_on(route, done, actor, bar.enters)
         and bar.exits <= (route.swaps.get(done)?.starts else @show.ends())
     }
   }
 }
 
-spec fn is_on_in_time(route: Route, swaps_done: Int, actor: Int, bar: Appearance) -> Bool {
-  last = route.swaps.get(swaps_done - 1) else return route.first_wearer == actor
-  last.taker == actor and last.ends <= bar.enters
+spec fn is_put_on(route: Route, swaps_done: Int, actor: Int, second: Int) -> Bool {
+  fitting = route.swaps.get(swaps_done - 1) else return route.first_wearer == actor
+  fitting.taker == actor and fitting.ends <= second
 }
 
 pub spec fn Plan.mikes_every_line(self) -> Bool {
