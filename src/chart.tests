@@ -21,7 +21,6 @@ test "each scene starts as the last one ends, even in a new block" {
   expect scenes.map(scene => scene.name) == ["Act 1", "Inn", "港"]
   expect scenes.map(scene => (scene.starts, scene.ends)) == [(0, 480), (480, 510), (510, 4110)]
   expect scenes.map(scene => (scene.first_column, scene.width)) == [(0, 10), (10, 7), (17, 7)]
-  expect show.ends() == 4110
 }
 
 test "no setting has a default" {

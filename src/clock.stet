@@ -3,7 +3,9 @@
 import unicode
 
 // A length of time, or a time since the show began. The bound, 136 years, keeps sums in range.
-pub type Seconds = Int where 0 <= it <= 0xffff_ffff
+pub type Seconds = Int where 0 <= it <= last_second
+
+pub const last_second = 0xffff_ffff
 
 const units: [(u8, Seconds)] = [('h', 3600), ('m', 60), ('s', 1)]
 

@@ -6,8 +6,8 @@ part of plan
 // A pack is off one wearer for at least a whole change before it is on any later one.
 pub proof fn no_pack_is_on_two_actors(plan: Plan, pack: Size, first: Size, second: Size) {
   require pack < plan.routes.size, first < second <= plan.routes[pack].swaps.size
-  claim plan.routes[pack].turn(first, plan.show.ends()).until + plan.show.timing.change
-    <= plan.routes[pack].turn(second, plan.show.ends()).from
+  claim plan.routes[pack].turn(first).until + plan.show.timing.change
+    <= plan.routes[pack].turn(second).from
 }
 
 // As a crew would see it: the pack was put on the actor, and no job since has taken it off them.

@@ -28,7 +28,7 @@ pub fn break_after(show: Show, actor: Size, appearance: Size) -> Giving {
   Giving {
     actor,
     from: last.exits,
-    until: next?.enters else show.ends(),
+    until: next?.enters else clock.last_second,
     wing: last.exit_wing,
     crosses_after: next is some(bar) and bar.entry_wing != last.exit_wing,
   }

@@ -31,7 +31,7 @@ fn unmiked_rows(plan: Plan) -> List<Row> {
 
 fn pack_rows(show: Show, group: Str, route: Route) -> List<Row> {
   var rows = Map<Size, Row>()
-  for at, turn in route.turns(show.ends()) {
+  for at, turn in route.turns() {
     edit row = rows.get_or_insert_by(turn.actor, () => blank_row(show, group, turn.actor))
     row.fill(show, turn.from, turn.until, '.')
     for neighbor in [at - 1, at] {

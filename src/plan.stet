@@ -18,7 +18,7 @@ pub data Swap {
 // Where one pack goes. Its first wearer is fitted before the show.
 pub data Route { first_wearer: Size, swaps: List<Swap> = [] }
 
-// The time that a pack is on one actor, between two swaps.
+// The time that a pack is on one actor, between two swaps. Its last turn has no end.
 pub data Turn { actor: Size, from: Seconds, until: Seconds }
 
 // Only a Plan can be printed, and only safe routes make one.
@@ -42,19 +42,17 @@ pub fn Plan.checked(take show: Show, take routes: List<Route>) -> Plan? {
 }
 
 // A route has one more turn than it has swaps.
-pub fn Route.turn(self, at: Size, show_ends: Seconds) -> Turn {
+pub fn Route.turn(self, at: Size) -> Turn {
   require at <= @swaps.size
 
   Turn {
     actor: @wearer(at),
     from: if at == 0 { 0 } else { @swaps[at - 1].ends },
-    until: if at == @swaps.size { show_ends } else { @swaps[at].starts },
+    until: if at == @swaps.size { clock.last_second } else { @swaps[at].starts },
   }
 }
 
-pub fn Route.turns(self, show_ends: Seconds) -> List<Turn> {
-  List.filled_by(@swaps.size + 1, at => @turn(at, show_ends))
-}
+pub fn Route.turns(self) -> List<Turn> { List.filled_by(@swaps.size + 1, at => @turn(at)) }
 
 fn Route.wearer(self, swaps_done: Size) -> Size {
   require swaps_done <= @swaps.size
@@ -159,7 +157,7 @@ pub fn Plan.lacks_microphone(self, actor: Size, appearance: Appearance) -> Bool 
   claim result == (appearance.is_speaking and not @is_miked_throughout(actor, appearance))
 
   appearance.is_speaking and not @routes.any(route => {
-    any at in 0..route.swaps.size + 1 { route.turn(at, @show.ends()).covers(actor, appearance) }
+    any at in 0..route.swaps.size + 1 { route.turn(at).covers(actor, appearance) }
   })
 }
 
@@ -168,7 +166,7 @@ spec fn Plan.is_miked_throughout(self, actor: Int, bar: Appearance) -> Bool {
   any route in @routes {
     any done in 0..route.swaps.size + 1 {
       is_put_on(route, done, actor, bar.enters)
-        and bar.exits <= (route.swaps.get(done)?.starts else @show.ends())
+        and (done == route.swaps.size or bar.exits <= route.swaps[done].starts)
     }
   }
 }

@@ -53,10 +53,6 @@ pub fn Actor.next_entrance(self, after: Seconds) -> Seconds? {
   @appearances.first_where(bar => bar.enters >= after)?.enters
 }
 
-pub fn Show.last_scene(self) -> read Scene? { (try @blocks.last()).scenes.last() }
-
-pub fn Show.ends(self) -> Seconds { @last_scene()?.ends else 0 }
-
 pub fn Show.scene_at(self, time: Seconds) -> read Scene {
   for block in @blocks {
     for scene in block.scenes {
