@@ -56,6 +56,17 @@ test "it plans a chart from a file or from standard input" with scenarios {
   })
 }
 
+const lighthouse: [u8] = embed "../examples/lighthouse.txt"
+const readme: [u8] = embed "../README.md"
+
+test "the example gets the plan that README.md shows" with scenarios {
+  with_tool(() => {
+    run = run_command("", input: lighthouse.utf8_lossy())
+    expect run.exit_code == 1 and readme.contains(lighthouse)
+    expect readme.contains("```\n{run.stdout}```\n")
+  })
+}
+
 test "with enough packs, it says so and succeeds" with scenarios {
   with_tool(() => {
     run = run_command("--packs 5 show.txt")
