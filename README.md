@@ -26,10 +26,10 @@ Femi   |                |     L==L   |              |------L           |
 ```
 
 - `packs` is how many microphones there are. `change` is the time to take one off an actor and put it on another. `cross` is the time to get from one wing to the other.
-- A heading is a scene's name and its length, such as `45s`, `8m` or `1h5m30s`, with no space in it. A scene's columns share its time equally, so widen it for finer timing. An interval is a scene with nobody onstage.
+- A heading is a scene's name and its length, such as `45s`, `8m` or `1h5m30s`, with no space in it. A scene's columns share its time equally, so widen it for finer timing. A bar is rounded outward to whole seconds. An interval is a scene with nobody onstage.
 - `=` is speaking, `-` is silent, and a space is offstage. A bar with any `=` needs a microphone all the way through.
 - A bar ends with its exit side, `L` or `R`. It may begin with its entrance side, and otherwise the actor enters where they last left. A letter's column counts as onstage.
-- Bars run on across `|`. For a long show, begin another row of headings below, with rows for just the actors who appear in it.
+- Bars run on across `|`. For a long show, begin another row of headings below, with rows for just the actors who appear in it. Spell each name the same way, since another spelling is another actor.
 
 ## The plan
 
@@ -80,19 +80,19 @@ Start   Done  Scene   Pack  Job                          First due on
 
 Times count from the start of the show. A pack comes off in the wing where its wearer left, and goes on in the wing where the next will enter. Both actors are offstage from Start to Done.
 
-The plan leaves as few speaking appearances uncovered as it can. Among equals, it prefers the least time uncovered, then the fewest swaps, then the fewest crossings. On a very large chart the search may be cut short, and the plan says so if that could have cost an appearance its microphone. A cast of 40 in 24 scenes takes a second or two, and 200 in 80 scenes ten to twenty.
+A pack goes straight from one speaker to the next, and never waits on a table or with a third actor. Within that, the plan leaves as few speaking appearances uncovered as it can. Among equals, it prefers the least time uncovered, then the fewest swaps, then the fewest crossings. On a large chart, such as one of three dozen actors, the search may be cut short, and the plan says so if that could have cost an appearance its microphone. A cast of 40 in 24 scenes takes a second or two, and 200 in 80 scenes ten to twenty.
 
 ## How far to trust it
 
 **Checked on every run,** before anything is printed. A plan that failed would stop the program.
 - No microphone is on two actors at once, and no more packs are used than there are.
 - Nobody has two packs, from when one starts to go on until it's all the way off.
-- Both actors are offstage for the whole of a swap.
+- A swap takes the pack off whoever is wearing it, and both actors are offstage for the whole of it.
 - A pack comes off in the wing where the chart has its giver leave, and goes on where it has the taker enter, if it says. Every swap allows the changing time, and the crossing time too if those wings differ.
 - An actor has time to cross between a change and their last exit or next entrance, and between giving up one pack and getting the next in the same break. An entrance whose side isn't known counts as the far side.
 
 **Proved.**
-- Any plan that passes that check keeps all of those rules. src/guarantees.stet states them apart from the check.
+- Any plan that passes that check keeps all of those rules. src/guarantees.stet states them apart from the check, except for the number of packs, which is a claim of `Plan` itself.
 - Given two actors' breaks, the planner finds just the times when a swap would fit, and the check accepts each such swap by itself.
 - The list of appearances with no microphone has every speaking appearance that isn't covered from entrance to exit, and nothing else. The report begins with `!!!` exactly when there is one.
 - Rounding a column's time to whole seconds never shortens it.
