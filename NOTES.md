@@ -1,13 +1,7 @@
 # Notes
 
 ## Open questions about the spec
-- **May a pack wait on a table between two actors?** The spec says that swaps happen only while both are offstage, so for now it may not. Both are offstage from when it starts to come off one until it's on the other. A table would sometimes cover more lines.
-- **May a third actor hold a pack, or a giver wear it across backstage?** For now neither: a pack goes only to someone who will speak with it, and comes off where its wearer left. So if Ada leaves left, and Ben's only break is a short one on the right much later, one of them goes without, though she could have walked round and waited for him.
-- **Should a swap that fits only to a fraction of a second count?** Times are rounded toward more time onstage, so a gap from 1:07.5 to 2:37.5 is too short for a change of 1m30s. Allowing it would mean printing fractions, or a start that's up to a second early.
-- **Should a new name in a later block be questioned?** For now it's a new actor. So a misspelled name makes two people of one, and the plan may take a pack off one while the other is onstage. A list of the cast at the top would catch that.
-- **Where does an actor enter?** The spec only has letters for exits. A bar may begin with a letter too. Without one, the actor enters where they last left. A first entrance with no letter could be on either side, so it's allowed the time to cross.
-- **Who goes without when the packs run out?** Every speaking appearance counts the same, and length breaks ties. There's no way to favor a lead.
-- **How large is the crew?** The spec doesn't say, so any number of swaps may go on at once. With a cast of 40, one wing may have four or five.
+None.
 
 ## Rules that must always hold
 1. No microphone is on two actors at once.
@@ -18,7 +12,13 @@
 6. Nobody goes without a microphone if the rules here allow a plan that leaves fewer uncovered. If the search couldn't make sure of that, the plan says so.
 
 ## Other rules
-- An actor who leaves by one wing and enters by the other is left the crossing time as well as any change. They may cross while the pack does. A crossing that involves no swap isn't checked, and one that's made onstage takes only as long as its bar.
+- A pack never waits on a table or with a third actor, and comes off in the wing where its wearer left, even if that costs a line. Both actors are offstage from when it starts to come off one until it's on the other.
+- Times round toward more time onstage, so a swap that fits only by a fraction of a second doesn't fit. A gap from 1:07.5 to 2:37.5 is too short for a change of 1m30s.
+- Without a letter, an actor enters where they last left. A first entrance without one is allowed the time to cross.
+- Every speaking appearance counts the same, whoever makes it, and length breaks ties.
+- Any number of swaps may go on at once.
+- A crossing that involves no swap isn't checked.
+- An actor who leaves by one wing and enters by the other is left the crossing time as well as any change. They may cross while the pack does. A crossing that's made onstage takes only as long as its bar.
 - An actor's last pack is off, with its change over, before the change for their next begins.
 - A pack goes only to an actor who will speak with it. It may be worn through silent appearances, and its last wearer keeps it to the end.
 - First fittings are done before the show, and take none of its time.
