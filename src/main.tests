@@ -123,3 +123,30 @@ test "a no-break space in a name doesn't get a pack taken off its actor onstage"
     expect run.exit_code == 1 and run.stdout.contains("with 0 swaps")
   })
 }
+
+const misspelled = """
+  packs: 1
+  change: 2m
+  cross: 1m
+
+  Scene     |Harbor 10m|
+  Katherine |=========L|
+  Ben       |          |
+
+  Scene     |Inn 10m   |
+  Katharine | ------L  |
+  Ben       |   L===L  |
+
+  """
+
+fn refusal_of_name(line: Int, name: Str) -> CommandResult {
+  stderr = "micswap: line {line}: {name} has no row under the first headings: "
+    + "check the spelling, or add a row there, even a blank one\n"
+  CommandResult { exit_code: 2, stderr }
+}
+
+test "a misspelled name doesn't get a pack taken off its actor onstage" with scenarios {
+  with_tool(() => {
+    expect run_command("", input: misspelled) == refusal_of_name(10, "Katharine")
+  })
+}
