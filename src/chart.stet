@@ -26,6 +26,9 @@ pub fn parse(chart: [u8]) -> Show {
 }
 
 fn Reader.read_line(edit self, number: Int, bytes: [u8]) {
+  // No line under later headings adds to the cast.
+  claim if old @blocks.size > 1 { @rows.size == old @rows.size }
+
   // An editor would show two lines here, and the second mustn't be skipped as part of a comment.
   if bytes.trim().utf8_lossy().chars.any(char => is_line_break(char)) { fail Problem.line_break }
 

@@ -199,3 +199,41 @@ test "however a line ends, the next row is read or the chart is refused" {
 
   expect found.actors.any(actor => actor.name == "Ben")
 }
+
+type Name = ada | adah | ben | benn
+type DrawnRow { name: Name, is_blank: Bool, is_in_capitals: Bool }
+
+fn DrawnRow.label(self) -> Text {
+  if @is_in_capitals { @name.name.upper_ascii() } else { @name.name }
+}
+
+fn without_repeats(rows: [DrawnRow]) -> List<DrawnRow> {
+  Map.of(rows, row => (row.name, row)).values()
+}
+
+test "the first block's rows are the cast" (first: List<DrawnRow>, later: List<List<DrawnRow>>) {
+  cast = without_repeats(first)
+  var blocks = later.map(rows => without_repeats(rows)), text = ""
+  blocks.insert(0, cast)
+
+  var strangers = List<Text>()
+  for rows in blocks {
+    text.add("|A 4m|\n")
+    for row in rows {
+      text.add("{row.label()}|{if row.is_blank { "    " } else { "=L  " }}|\n")
+      if not cast.any(member => member.name == row.name) {
+        strangers.push("line {(settings + text).count("\n")}: {row.label()}")
+      }
+    }
+  }
+
+  if strangers.first() is some(stranger) {
+    expect mistake_in(text).starts_with("{stranger} has no row under the first headings")
+  } else if cast.is_empty() {
+    expect parse(settings + text) fails :no_actors
+  } else {
+    onstage = blocks.flat_map(rows => rows.filter(row => not row.is_blank))
+    expect parse(settings + text).actors.map(actor => (actor.name, actor.appearances.size))
+      == cast.map(member => (member.label(), onstage.count(row => row.name == member.name)))
+  }
+}
