@@ -10,6 +10,7 @@ None.
 4. Every speaking appearance has a microphone from entrance to exit, or is listed at the top of the plan.
 5. The plan uses no more packs than the theater has, and nobody wears two at once.
 6. Nobody goes without a microphone if the rules here allow a plan that leaves fewer uncovered. If the search couldn't make sure of that, the plan says so.
+7. No plan is printed for a chart that names an actor who has no row under its first headings.
 
 ## Other rules
 - A pack never waits on a table or with a third actor, and comes off in the wing where its wearer left, even if that costs a line. Both actors are offstage from when it starts to come off one until it's on the other.

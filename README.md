@@ -29,7 +29,9 @@ Femi   |                |     L==L   |              |------L           |
 - A heading is a scene's name and its length, such as `45s`, `8m` or `1h5m30s`, with no space in it. A scene's columns share its time equally, so widen it for finer timing. A bar is rounded outward to whole seconds. An interval is a scene with nobody onstage.
 - `=` is speaking, `-` is silent, and a space is offstage. A bar with any `=` needs a microphone all the way through.
 - A bar ends with its exit side, `L` or `R`. It may begin with its entrance side, and otherwise the actor enters where they last left. A letter's column counts as onstage.
-- Bars run on across `|`. For a long show, begin another row of headings below, with rows for just the actors who appear in it. Spell each name the same way, since another spelling is another actor.
+- Bars run on across `|`. For a long show, begin another row of headings below, with rows for just the actors who appear in it, in any order.
+- The rows under the first headings are the cast, so give an actor who first appears later a blank row there. A later row with any other name is refused, even a blank one, which catches a misspelling. But there's no guessing at similar names: two spellings that both have a row under the first headings are two actors.
+- An actor whose rows are all blank is allowed, and is nowhere in the plan.
 
 ## The plan
 

@@ -108,8 +108,13 @@ fn parse_heading(heading: Str) -> (Str, Seconds) {
 }
 
 fn Reader.read_actor(edit self, line: Int, name: Str, cells: [Str]) {
+  claim if old @blocks.size > 1 { @rows.size == old @rows.size }
+
   block = @blocks.last() else fail Problem.actor_before_headings
   key = key_of(name)
+
+  // The first block's rows are the cast, since a misspelled name can't be told from a new one.
+  if @blocks.size > 1 and not @rows.has(key) { fail Problem.not_in_cast(name) }
   if not @keys_in_block.add(key) { fail Problem.repeated_actor(name) }
   if cells.size != block.scenes.size {
     fail Problem.wrong_cell_count(cells.size, block.scenes.size)

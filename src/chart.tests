@@ -16,7 +16,15 @@ test "settings come in any order and case, among comments, from any editor" {
 }
 
 test "each scene starts as the last one ends, even in a new block" {
-  show = parse(settings + "Scene | Act 1 8m |Inn 30s|\n| 港 1h |\nAda|======L|")
+  show = parse(
+    settings + """
+      Scene | Act 1 8m |Inn 30s|
+      Ada   |          |       |
+            | 港 1h |
+      Ada   |======L|
+      """
+  )
+
   scenes = show.blocks.flat_map(block => block.scenes)
   expect scenes.map(scene => scene.name) == ["Act 1", "Inn", "港"]
   expect scenes.map(scene => (scene.starts, scene.ends)) == [(0, 480), (480, 510), (510, 4110)]
@@ -174,7 +182,10 @@ test "names that read the same are one actor" (first: Blank, more: [Blank], mark
   unseen = marks.map(mark => mark.typed).join("")
   name = "{unseen}{gap}{each("Zoë", "ZOE\u{308}")}{gap}{unseen}{gap}A{unseen}nn{gap}{unseen}"
   expect cast_size("Zoë Ann", name) == 1
-  expect cast_size(each("ZoëAnn", "Zoe Ann", "Zoë Ann 2", "Zoë A nn"), name) == 2
+
+  other = each("ZoëAnn", "Zoe Ann", "Zoë Ann 2", "Zoë A nn")
+  expect cast_size(other, name) fails :at_line(7, :not_in_cast(_))
+  expect parse(settings + "|A 4m|\n{other}|=L  |\n{name}|=L  |").actors.size == 2
 }
 
 test "a row of headings is known in the same way as a name" {

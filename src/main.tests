@@ -115,6 +115,7 @@ test "a no-break space in a name doesn't get a pack taken off its actor onstage"
       cross: 0s
               |A 4m|
       Mary Ann|===L|
+      Ben     |    |
               |B 4m|C 4m|
       Mary\u{a0}Ann|---L|    |
       Ben     |    |===L|

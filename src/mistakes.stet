@@ -21,6 +21,7 @@ pub type Problem =
   | split_length(Text)
   | show_too_long
   | actor_before_headings
+  | not_in_cast(Text)
   | repeated_actor(Text)
   | wrong_cell_count(found: Int, expected: Int)
   | bad_bar(actor: Text, scene: Text, BarProblem)
@@ -59,6 +60,8 @@ fn Problem.message(self) -> Text {
         + "or put a colon after the name"
     :show_too_long => "the scenes add up to more time than can be counted"
     :actor_before_headings => "scene headings come first, in a row that begins with \"Scene |\""
+    :not_in_cast(name) => "{name} has no row under the first headings: "
+      + "check the spelling, or add a row there, even a blank one"
     :repeated_actor(name) => "{name} already has a row under these headings"
     :wrong_cell_count(found, expected) =>
       "this row has {found.with_noun("scene", "scenes")}, but its headings have {expected}"

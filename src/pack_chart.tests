@@ -8,6 +8,7 @@ test "each block shows just its own wearers, and a silent bar only if the pack i
     cross: 0s
         | 港   9m |
     Ada |=L -L    |
+    花子|         |
         |A 4m|B 4h|C 4m|
     Ada | -L |    |    |
     花子|    |====|=R  |

@@ -43,7 +43,7 @@ def random_bars(rng, times, edges):
 
 
 def write_chart(rng, show):
-    """Each block has its rows in a new order, and leaves out some of the blank ones."""
+    """Each block has its rows in a new order, and all but the first leave out some blank ones."""
     lines = [f"packs: {show.packs}", f"change: {show.change}s", f"cross: {show.cross}s"]
     for block in show.blocks:
         lines.append("|".join(["", *(scene.heading for scene in block), ""]))
@@ -52,7 +52,7 @@ def write_chart(rng, show):
             for bar in show.cast[name]:
                 row = row.ljust(bar.column) + bar.drawing
             cells = [row.ljust(len(show.times))[scene.columns] for scene in block]
-            if "".join(cells).strip() or rng.random() < 0.3:
+            if "".join(cells).strip() or rng.random() < 0.3 or block is show.blocks[0]:
                 lines.append("|".join([name, *cells, ""]))
     return "\n".join(lines)
 
