@@ -248,3 +248,9 @@ test "the first block's rows are the cast" (first: List<DrawnRow>, later: List<L
       == cast.map(member => (member.label(), onstage.count(row => row.name == member.name)))
   }
 }
+
+test "a bar with no exit is reported before a mistake further down" {
+  below = each("|B 4m|\nAdah|=L  |", "Ben|=x  |")
+  expect mistake_in("|A 4m|\nAda|==  |\n{below}")
+    == "line 5: Ada in A: a bar has to end with L or R, for the exit side"
+}
