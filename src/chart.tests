@@ -254,3 +254,26 @@ test "a bar with no exit is reported before a mistake further down" {
   expect mistake_in("|A 4m|\nAda|==  |\n{below}")
     == "line 5: Ada in A: a bar has to end with L or R, for the exit side"
 }
+
+// Each is wrong whatever follows it, as the rest of an actor's row under "|A 4m|".
+const bad_rows: [Str] = [
+  "|==  |", "|=x  |", "|=L|", "|LR  |", "|=L=R|", "|=L  ", "|=L  |    |", "\t|=L  |", "h|    |",
+]
+
+test "of any two bad rows, the upper one is reported" {
+  (upper, lower) = each(("Ada", "Ben"), ("Ben", "Ada"))
+  between = each("", "|A 4m|", "|A|", "packs: 1")
+  rows = "{upper}{each(bad_rows)}\n{between}\n{lower}{each(bad_rows)}"
+  expect mistake_in("|A 4m|\nAda|    |\nBen|    |\n|A 4m|\n{rows}").starts_with("line 8: ")
+}
+
+test "a bar at the edge of its block is reported once nothing can carry it on" {
+  (upper, lower) = each(("Ada", "Ben"), ("Ben", "Ada"))
+  below = each("", "|A 4m|", "|A 4m|\n|A|", "|A 4m|\n|A 4m|\n{lower}{each(bad_rows)}")
+  rows = "{upper}|  ==|\n{lower}|{each("  ==", "==  ")}|\n{below}"
+  expect mistake_in("|A 4m|\nAda|    |\nBen|    |\n|A 4m|\n{rows}").starts_with("line 8: ")
+}
+
+test "if a bar runs on under a misspelled name, the name is the mistake" {
+  expect parse("|A 4m|\nAda|  ==|\n|B 4m|\nAdah|=L  |") fails :at_line(4, :not_in_cast("Adah"))
+}
