@@ -7,7 +7,13 @@ import ./show { Actor, Appearance, Scene, Wing }
 pub type Row { name: Text, appearances: List<Appearance> = [], open: OpenBar? = none }
 
 // A bar whose exit letter hasn't been reached yet.
-type OpenBar { enters: Seconds, first_column: Size, drawing: Text, last_seen: Cell }
+type OpenBar {
+  enters: Seconds,
+  first_column: Size,
+  drawing: Text,
+  last_seen: Cell,
+  is_cut_off: Bool = false,
+}
 
 type Cell { line: Int, scene: Text }
 
@@ -22,14 +28,15 @@ pub fn Row.read_cell(edit self, line: Int, scene: Scene, text: Str) {
   if text.size != scene.width { fail @mistake(cell, :wrong_width(text.size, scene.width)) }
 
   for offset, symbol in text.bytes {
-    if symbol == ' ' { continue }
+    if symbol == ' ' {
+      @cut_off()
+      continue
+    }
+
+    if @missing_exit() is some(mistake) { fail mistake }
 
     column = scene.first_column + offset
     (starts, ends) = scene.column_time(offset)
-    if @open is some(bar) and bar.first_column + bar.drawing.size != column {
-      fail @mistake(bar.last_seen, :no_exit)
-    }
-
     if edit @open is some(bar) {
       bar.drawing.push(symbol)
       bar.last_seen = cell
@@ -62,6 +69,16 @@ fn Row.close_bar(edit self, exits: Seconds, exit_wing: Wing) {
     first_column: bar.first_column,
     drawing: bar.drawing,
   })
+}
+
+// The actor is offstage here, so a bar that's still open can no longer get its exit letter.
+pub fn Row.cut_off(edit self) {
+  if edit @open is some(bar) { bar.is_cut_off = true }
+}
+
+pub fn Row.missing_exit(self) -> Mistake? {
+  bar = try @open
+  if bar.is_cut_off { @mistake(bar.last_seen, :no_exit) } else { none }
 }
 
 pub fn Row.finish(self) -> Actor {

@@ -12,17 +12,32 @@ type Reader {
   blocks: List<Block> = [],
   rows: Map<Text, bars.Row> = Map(),  // by the key of the actor's name
   keys_in_block: Set<Text> = Set(),
+  keys_in_block_before: Set<Text> = Set(),
 }
 
 pub fn parse(chart: [u8]) -> Show {
   var reader = Reader {}
+  reader.read_chart(chart) catch found { fail reader.first_mistake(found) }
+}
+
+fn Reader.read_chart(edit self, chart: [u8]) -> Show {
   without_mark = chart.strip_prefix("\u{feff}") else chart
   for index, line in without_mark.split('\n').list() {
     number = index + 1
-    reader.read_line(number, line) catch Problem(problem) { fail Mistake.at_line(number, problem) }
+    @read_line(number, line) catch Problem(problem) { fail Mistake.at_line(number, problem) }
   }
 
-  reader.finish()
+  @finish()
+}
+
+// Reading goes on past a bar with no exit letter, so there may be one above what stopped it.
+fn Reader.first_mistake(self, take found: Mistake) -> Mistake {
+  var first = found
+  for _, row in @rows {
+    if row.missing_exit() is some(mistake) and mistake.is_above(first) { first = mistake }
+  }
+
+  first
 }
 
 fn Reader.read_line(edit self, number: Int, bytes: [u8]) {
@@ -77,6 +92,11 @@ fn parse_value(setting: Setting, text: Str) -> Size? {
 
 // A row of headings begins a block, which carries on from where the last one ended.
 fn Reader.read_headings(edit self, headings: [Str]) {
+  // A bar can't run on through a block that left its actor out.
+  for key in @keys_in_block_before {
+    if not @keys_in_block.has(key) { @rows[key].cut_off() }
+  }
+
   var scenes = List<Scene>(), starts: Seconds = 0, first_column: Size = 0
   if @blocks.last() is some(block) and block.scenes.last() is some(previous) {
     starts = previous.ends
@@ -93,7 +113,7 @@ fn Reader.read_headings(edit self, headings: [Str]) {
   }
 
   @blocks.push(Block { scenes })
-  @keys_in_block.clear()
+  @keys_in_block_before = replace(edit @keys_in_block, Set())
 }
 
 fn parse_heading(heading: Str) -> (Str, Seconds) {
@@ -128,10 +148,12 @@ fn Reader.setting(self, setting: Setting) -> Size {
   @settings.get(setting) else fail Mistake.missing_setting(setting)
 }
 
-fn Reader.finish(self) -> Show {
+fn Reader.finish(edit self) -> Show {
   packs = @setting(:packs)
   timing = Timing { change: @setting(:change), cross: @setting(:cross) }
   if @blocks.is_empty() { fail Mistake.no_scenes }
+
+  for _, edit row in @rows { row.cut_off() }
 
   var actors = List<Actor>()
   for _, row in @rows { actors.push(row.finish()) }

@@ -34,6 +34,10 @@ pub type BarProblem =
   | no_space
   | too_close
 
+pub fn Mistake.is_above(self, other: Mistake) -> Bool {
+  self is :at_line(line, _) and other is :at_line(other_line, _) and line < other_line
+}
+
 pub fn Mistake.message(self) -> Text {
   match self {
     :at_line(line, problem) => "line {line}: {problem.message()}"
