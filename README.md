@@ -25,7 +25,7 @@ Elif   |                | R========L |              |          ======L |
 Femi   |                |     L==L   |              |------L           |
 ```
 
-- `packs` is how many microphones there are. `change` is the time to take one off an actor and put it on another. `cross` is the time to get from one wing to the other.
+- `packs` is how many microphones there are. `change` is the time to take one off an actor and put it on another. `cross` is the time to get from one wing to the other. With `--packs N`, the `packs:` line may be left out. If it's there, N is used instead, but a malformed or repeated line is still refused.
 - A heading is a scene's name and its length, such as `45s`, `8m` or `1h5m30s`, with no space in it. A scene's columns share its time equally, so widen it for finer timing. A bar is rounded outward to whole seconds. An interval is a scene with nobody onstage.
 - `=` is speaking, `-` is silent, and a space is offstage. A bar with any `=` needs a microphone all the way through.
 - A bar ends with its exit side, `L` or `R`. It may begin with its entrance side, and otherwise the actor enters where they last left. A letter's column counts as onstage.

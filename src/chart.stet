@@ -8,6 +8,7 @@ import ./show { Actor, Block, Scene, Show, Timing }
 
 // What has been read so far.
 type Reader {
+  given_packs: Size?,
   settings: Map<Setting, Size> = Map(),
   blocks: List<Block> = [],
   rows: Map<Text, bars.Row> = Map(),  // by the key of the actor's name
@@ -15,8 +16,9 @@ type Reader {
   keys_in_block_before: Set<Text> = Set(),
 }
 
-pub fn parse(chart: [u8]) -> Show {
-  var reader = Reader {}
+// If `packs` is given, it takes the place of the chart's own number, which may then be left out.
+pub fn parse(chart: [u8], packs: Size? = none) -> Show {
+  var reader = Reader { given_packs: packs }
   reader.read_chart(chart) catch found { fail reader.first_mistake(found) }
 }
 
@@ -149,7 +151,7 @@ fn Reader.setting(self, setting: Setting) -> Size {
 }
 
 fn Reader.finish(edit self) -> Show {
-  packs = @setting(:packs)
+  packs = @given_packs else @setting(:packs)
   timing = Timing { change: @setting(:change), cross: @setting(:cross) }
   if @blocks.is_empty() { fail Mistake.no_scenes }
 

@@ -35,6 +35,7 @@ test "no setting has a default" {
   expect parse("") fails :missing_setting(:packs)
   expect parse("packs: 1\ncross: 1m") fails :missing_setting(:change)
   expect parse("packs: 1\nchange: 1m") fails :missing_setting(:cross)
+  expect parse("cross: 1m", packs: 0) fails :missing_setting(:change)
   expect parse(settings) fails :no_scenes
 }
 

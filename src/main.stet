@@ -15,10 +15,11 @@ import ./report
 // Ben   |        R===|=====L  |
 //
 // = is speaking, - is silent, and L or R is a side. Each bar ends with its exit side.
+// Every actor needs a row under the first headings, even a blank one.
 // It exits with 1 if a speaking appearance has no microphone, and 2 if it can't read the chart.
 data Options {
   chart: cli.FileOrDash?,
-  packs: Size?,  // plan for N packs, whatever the chart says
+  packs: Size?,  // plan for N packs, in place of any "packs:" line
 }
 
 Options is cli.Cli { chart as "CHART", packs as "--packs N" }
@@ -33,12 +34,10 @@ fn main() -> u8 {
     return io.report(bad_input, "micswap: {e}")
   }
 
-  var show = chart.parse(text) catch mistake {
+  show = chart.parse(text, options.packs) catch mistake {
     io.print_error("micswap: {mistake.message()}")
     return bad_input
   }
-
-  if options.packs is some(packs) { show.packs = packs }
 
   outcome = planner.make_plan(show)
   io.write_stdout(report.write(outcome)) catch e {

@@ -89,6 +89,68 @@ test "with no packs, every speaking appearance is listed" with scenarios {
   })
 }
 
+const without_packs = """
+  change: 2m
+  cross: 1m
+
+  Scene |Harbor 10m|
+  Ada   |==L       |
+  Ben   |      R==R|
+  """
+
+test "--packs takes the place of a packs line, whether or not there is one" with scenarios {
+  input = each("", "packs: 0\n", "packs: 5\n") + without_packs
+  stdout = """
+    Every speaking appearance has a microphone.
+
+    1 of 1 pack in use, with 1 swap. A change takes 2:00 and a crossing 1:00.
+
+    CHART BY MICROPHONE
+    = speaking   - silent   . worn offstage   * swap   ! speaking with no microphone
+
+                 |Harbor 10m|
+                 |0:00      |
+    Pack 1  Ada  |==L***    |
+            Ben  |   ***R==R|
+
+    BEFORE THE SHOW
+    Pack 1 onto Ada
+
+    STAGE LEFT SWAPS
+    Start  Done  Scene   Pack  Job                           First due on
+     3:00  6:00  Harbor     1  Off Ada, CARRY RIGHT for Ben  Ben at 6:00
+
+    STAGE RIGHT SWAPS
+    Start  Done  Scene   Pack  Job                            First due on
+     3:00  6:00  Harbor     1  FROM LEFT (off Ada), onto Ben  Ben at 6:00
+
+    """
+
+  with_tool(() => {
+    expect run_command("--packs 1", input: input) == CommandResult { exit_code: 0, stdout }
+  })
+}
+
+test "with neither --packs nor a packs line, the chart is refused" with scenarios {
+  stderr = "micswap: the chart needs a line such as \"packs: 4\"\n"
+  with_tool(() => {
+    expect run_command("", input: without_packs) == CommandResult { exit_code: 2, stderr }
+  })
+}
+
+test "a malformed or repeated packs line is refused, even with --packs" with scenarios {
+  options = each("", "--packs 1")
+  (lines, message) = each(
+    ("packs: many\n", `line 1: expected something like "packs: 4"`),
+    ("packs: 1\npacks: 1\n", `line 2: "packs" was already given`),
+  )
+
+  with_tool(() => {
+    expect run_command(options, input: lines + without_packs)
+      == CommandResult { exit_code: 2, stderr: "micswap: {message}\n" }
+  })
+}
+
 test "a chart that can't be read gets no plan" with scenarios {
   with_tool(() => {
     expect run_command("", input: sample.replace("R==R", "R===")) == CommandResult {
