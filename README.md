@@ -98,6 +98,7 @@ A pack goes straight from one speaker to the next, and never waits on a table or
 - Given two actors' breaks, the planner finds just the times when a swap would fit, and the check accepts each such swap by itself.
 - The list of appearances with no microphone has every speaking appearance that isn't covered from entrance to exit, and nothing else. The report begins with `!!!` exactly when there is one.
 - Rounding a column's time to whole seconds never shortens it.
+- Once a second row of headings has been read, no line changes the size of the cast. That a row with a new name is refused is only tested.
 
 The proofs about a plan start from the chart as it was read. Apart from that `!!!`, they stop before the plan is turned into text.
 
