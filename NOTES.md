@@ -11,23 +11,27 @@ None.
 5. The plan uses no more packs than the theater has, and nobody wears two at once.
 6. Nobody goes without a microphone if the rules here allow a plan that leaves fewer uncovered. If the search couldn't make sure of that, the plan says so.
 7. No plan is printed for a chart that names an actor who has no row under its first headings.
+8. With a crew, every job has a dresser of its own wing, and no dresser has two jobs at once. Waiting for a dresser breaks none of the rules above.
+9. A chart always gets the same plan. Planning for a crew changes neither the plan nor the speed of a chart without crew lines.
 
 ## Other rules
 - A pack never waits on a table or with a third actor, and comes off in the wing where its wearer left, even if that costs a line. Both actors are offstage from when it starts to come off one until it's on the other.
 - Times round toward more time onstage, so a swap that fits only by a fraction of a second doesn't fit. A gap from 1:07.5 to 2:37.5 is too short for a change of 1m30s.
 - Without a letter, an actor enters where they last left. A first entrance without one is allowed the time to cross.
 - Every speaking appearance counts the same, whoever makes it, and length breaks ties.
-- Any number of swaps may go on at once.
+- Without crew lines, any number of swaps may go on at once.
+- A job that takes no time needs a dresser who isn't in the middle of another. They can do any number of those in the second when a longer job starts or ends, even if the longer one is above them on the list.
 - A crossing that involves no swap isn't checked.
 - An actor who leaves by one wing and enters by the other is left the crossing time as well as any change. They may cross while the pack does. A crossing that's made onstage takes only as long as its bar.
 - An actor's last pack is off, with its change over, before the change for their next begins.
 - A pack goes only to an actor who will speak with it. It may be worn through silent appearances, and its last wearer keeps it to the end.
 - First fittings are done before the show, and take none of its time.
-- A swap starts as early as it can in its break.
+- A swap starts as early as it can in its break, given the other swaps' times. With a crew, that's as soon as its wings each have a dresser to spare for all of it, even if that changes who does the other jobs.
 - Spare packs are used if that saves a swap or a crossing.
 - A swap's "Scene" is the one that it starts in. "First due on" is whichever of its two actors enters next, or the taker if they enter together.
 - In the chart by microphone, a column that has any part of a swap shows `*`. A swap that takes no time, between two columns, has no mark.
 - Names match from block to block whatever their case, the width of their spaces and any invisible characters. No actor can be called Scene.
+- A dresser's name can't have a comma or a `|` in it. `none` is matched as a name is, and an actor may still be called None.
 - A comment is a line whose `#` stands alone, so `#2 Sailor` is an actor.
 - A heading whose name ends in a larger unit than its length has, such as `Harbor 8m 30s` or `Inn 1 hr 5m`, is refused, since that could be one length. `Scene 3h: 5m` and `The 1920s 8m` are fine.
 - A chart is refused at its first mistake. That includes a scene that isn't as wide as its heading, a tab within a line, a line break other than LF or CR LF (even in a comment), and two bars of one actor that overlap once they're rounded to seconds.
