@@ -4,12 +4,14 @@ import unicode
 import ./bars
 import ./clock { Seconds }
 import ./mistakes { Mistake, Problem, Setting }
-import ./show { Actor, Block, Scene, Show, Timing }
+import ./show { Actor, Block, Crew, Scene, Show, Timing }
 
 // What has been read so far.
 type Reader {
   given_packs: Size?,
   settings: Map<Setting, Size> = Map(),
+  crews: Map<Setting, List<Text>> = Map(),
+  dresser_keys: Set<Text> = Set(),
   blocks: List<Block> = [],
   rows: Map<Text, bars.Row> = Map(),  // by the key of the actor's name
   keys_in_block: Set<Text> = Set(),
@@ -80,16 +82,35 @@ fn key_of(name: Str) -> Text {
 
 fn Reader.read_setting(edit self, line: Str) {
   (name, some(text)) = line.cut(':') else fail Problem.unknown_line
-  setting = Setting.from_name(name.trim().lower_ascii()) else fail Problem.unknown_line
-  if @settings.has(setting) { fail Problem.repeated_setting(setting) }
-  @settings[setting] = parse_value(setting, text.trim()) else fail Problem.bad_setting(setting)
+  label = name.words().list().join(" ").lower_ascii()
+  setting = Setting.all.first_where(known => known.label == label) else fail Problem.unknown_line
+  if @settings.has(setting) or @crews.has(setting) { fail Problem.repeated_setting(setting) }
+
+  malformed = Problem.bad_setting(setting)
+  match setting {
+    :packs => @settings[setting] = parse_count(text.trim()) else fail malformed
+    :change | :cross => @settings[setting] = clock.parse_length(text.trim()) else fail malformed
+    :left_crew | :right_crew => @crews[setting] = @read_dressers(text)
+  }
 }
 
-fn parse_value(setting: Setting, text: Str) -> Size? {
-  match setting {
-    :packs => Size.of(try text.parse_digits(10))
-    :change | :cross => try clock.parse_length(text)
+fn parse_count(text: Str) -> Size? { Size.of(try text.parse_digits(10)) }
+
+fn Reader.read_dressers(edit self, text: Str) -> List<Text> {
+  if key_of(text) == "none" { return [] }
+
+  var names = List<Text>()
+  for written in text.split(',') {
+    name = unicode.trim(written)
+    key = key_of(name)
+    if key == "" { fail Problem.unnamed_dresser }
+    if key == "none" { fail Problem.none_among_dressers }
+    if @rows.has(key) { fail Problem.dresser_in_cast(name) }
+    if not @dresser_keys.add(key) { fail Problem.repeated_dresser(name) }
+    names.push(name)
   }
+
+  names
 }
 
 // A row of headings begins a block, which carries on from where the last one ended.
@@ -137,6 +158,7 @@ fn Reader.read_actor(edit self, line: Int, name: Str, cells: [Str]) {
 
   // The first block's rows are the cast, since a misspelled name can't be told from a new one.
   if @blocks.size > 1 and not @rows.has(key) { fail Problem.not_in_cast(name) }
+  if @dresser_keys.has(key) { fail Problem.dresser_in_cast(name) }
   if not @keys_in_block.add(key) { fail Problem.repeated_actor(name) }
   if cells.size != block.scenes.size {
     fail Problem.wrong_cell_count(cells.size, block.scenes.size)
@@ -150,9 +172,18 @@ fn Reader.setting(self, setting: Setting) -> Size {
   @settings.get(setting) else fail Mistake.missing_setting(setting)
 }
 
+fn Reader.crew(self) -> Crew? {
+  if @crews.is_empty() { return none }
+
+  left = @crews.get(:left_crew) else fail Mistake.missing_setting(:left_crew)
+  right = @crews.get(:right_crew) else fail Mistake.missing_setting(:right_crew)
+  Crew { left, right }
+}
+
 fn Reader.finish(edit self) -> Show {
   packs = @given_packs else @setting(:packs)
   timing = Timing { change: @setting(:change), cross: @setting(:cross) }
+  crew = @crew()
   if @blocks.is_empty() { fail Mistake.no_scenes }
 
   for _, edit row in @rows { row.cut_off() }
@@ -160,5 +191,5 @@ fn Reader.finish(edit self) -> Show {
   var actors = List<Actor>()
   for _, row in @rows { actors.push(row.finish()) }
   if actors.is_empty() { fail Mistake.no_actors }
-  Show { packs, timing, blocks: @blocks, actors }
+  Show { packs, timing, crew, blocks: @blocks, actors }
 }

@@ -278,3 +278,48 @@ test "a bar at the edge of its block is reported once nothing can carry it on" {
 test "if a bar runs on under a misspelled name, the name is the mistake" {
   expect parse("|A 4m|\nAda|  ==|\n|B 4m|\nAdah|=L  |") fails :at_line(4, :not_in_cast("Adah"))
 }
+
+fn crew_in(lines: Str) -> Crew? { parse("{settings}{lines}\n|A 4m|\nNone|=L  |").crew }
+
+test "dressers keep their order and spelling, and a wing may have none" {
+  expect crew_in("") is none
+  expect crew_in("Right  Crew : sam,Mary  JO ,\u{a0}Zoë\nleft crew: {each("none", "NONE", "None")}")
+    == Crew { left: [], right: ["sam", "Mary  JO", "Zoë"] }
+  expect crew_in("left crew: none\nright crew: none") == Crew { left: [], right: [] }
+}
+
+test "one crew line needs the other" {
+  names = each("Jo", "none")
+  expect crew_in("left crew: {names}") fails :missing_setting(:right_crew)
+  expect crew_in("right crew: {names}") fails :missing_setting(:left_crew)
+}
+
+test "a dresser's name can't be empty" {
+  names = each("", ",", "Jo,", ", Jo", "Jo, ,Sam", "Jo, \u{200b}")
+  expect parse("left crew:{names}") fails :at_line(1, :unnamed_dresser)
+}
+
+test "other mistakes in crew lines" {
+  expect parse("left crew: {each("Jo, none", "NONE, Jo", "none, none")}") fails :at_line(
+    1,
+    :none_among_dressers,
+  )
+  expect parse(each("crew: Jo", "left_crew: Jo")) fails :at_line(1, :unknown_line)
+  expect mistake_in("left crew: {each("Jo", "none")}\nleft crew: Jo")
+    == `line 5: "left crew" was already given`
+}
+
+test "a dresser is named once, however the name is typed" {
+  again = each("Mary Jo", "MARY  JO", "Mary\u{a0}J\u{200b}o")
+  expect mistake_in("left crew: Mary Jo, {again}") == "line 4: {again} is already in the crew"
+  expect mistake_in("right crew: Mary Jo\nleft crew: Pat, {again}")
+    == "line 5: {again} is already in the crew"
+}
+
+test "a dresser with an actor's name is reported at the later line" {
+  block = "|A 4m|\nAda|{each("=L  ", "    ")}|\n"
+  expect mistake_in("left crew: Jo, ADA\n{block}{block}")
+    == "line 6: Ada can't be both an actor and a dresser"
+  expect mistake_in("{block}right crew: Jo, ADA\n{block}")
+    == "line 6: ADA can't be both an actor and a dresser"
+}

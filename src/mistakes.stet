@@ -2,11 +2,15 @@
 
 pub type Mistake = at_line(Int, Problem) | missing_setting(Setting) | no_scenes | no_actors
 
-pub table Setting | example: Str {
-  packs           | "packs: 4"
-  change          | "change: 1m30s"
-  cross           | "cross: 45s"
+pub table Setting | label: Str   | sample: Str {
+  packs           | "packs"      | "4"
+  change          | "change"     | "1m30s"
+  cross           | "cross"      | "45s"
+  left_crew       | "left crew"  | "Jo, Sam"
+  right_crew      | "right crew" | "Pat"
 }
+
+fn Setting.example(self) -> Text { "{@label}: {@sample}" }
 
 pub type Problem =
   | not_utf8
@@ -16,6 +20,10 @@ pub type Problem =
   | unknown_line
   | bad_setting(Setting)
   | repeated_setting(Setting)
+  | unnamed_dresser
+  | none_among_dressers
+  | repeated_dresser(Text)
+  | dresser_in_cast(Text)
   | unclosed_row
   | bad_heading(Text)
   | split_length(Text)
@@ -41,7 +49,7 @@ pub fn Mistake.is_above(self, other: Mistake) -> Bool {
 pub fn Mistake.message(self) -> Text {
   match self {
     :at_line(line, problem) => "line {line}: {problem.message()}"
-    :missing_setting(setting) => "the chart needs a line such as \"{setting.example}\""
+    :missing_setting(setting) => "the chart needs a line such as \"{setting.example()}\""
     :no_scenes => "the chart needs a row of scene headings, such as \"| Harbor 8m | Inn 6m |\""
     :no_actors => "the chart needs a row for each actor, beneath the scene headings"
   }
@@ -54,8 +62,12 @@ fn Problem.message(self) -> Text {
     :line_break => "there's an unusual line break here, so retype it or save with LF line endings"
     :control_character => "there's a control character here"
     :unknown_line => "expected \"packs:\", \"change:\", \"cross:\" or a row divided by |"
-    :bad_setting(setting) => "expected something like \"{setting.example}\""
-    :repeated_setting(setting) => "\"{setting.name}\" was already given"
+    :bad_setting(setting) => "expected something like \"{setting.example()}\""
+    :repeated_setting(setting) => "\"{setting.label}\" was already given"
+    :unnamed_dresser => "a dresser's name is missing: put commas between names, or write \"none\""
+    :none_among_dressers => "\"none\" means that the wing has nobody, so it has to stand alone"
+    :repeated_dresser(name) => "{name} is already in the crew"
+    :dresser_in_cast(name) => "{name} can't be both an actor and a dresser"
     :unclosed_row => "a row needs a | before and after each scene, and nothing after the last"
     :bad_heading(heading) =>
       "\"{heading}\" should be a scene's name and length, as in \"Inn 6m30s\""

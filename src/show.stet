@@ -2,7 +2,13 @@
 
 import ./clock { Seconds }
 
-pub data Show { packs: Size, timing: Timing, blocks: List<Block>, actors: List<Actor> }
+pub data Show {
+  packs: Size,
+  timing: Timing,
+  crew: Crew?,  // none if there are as many dressers as it takes
+  blocks: List<Block>,
+  actors: List<Actor>,
+}
 
 pub data Timing {
   change: Seconds,  // to take a pack off one actor and put it on another
@@ -10,6 +16,16 @@ pub data Timing {
 }
 
 pub type Wing = left | right
+
+// The dressers' names, in the chart's order.
+pub data Crew { left: List<Text>, right: List<Text> }
+
+pub fn Crew.in_wing(self, wing: Wing) -> [Text] {
+  match wing {
+    :left => @left
+    :right => @right
+  }
+}
 
 pub data Actor { name: Text, appearances: List<Appearance> }
   where every i in 1..appearances.size { appearances[i - 1].exits <= appearances[i].enters }
