@@ -32,6 +32,8 @@ pub fn best(needs: [Need], links: [TimedLink], packs: Size) -> Draft {
   draft
 }
 
+pub fn Draft.all_links(self) -> List<Link> { @links.flat_map(links => links) }
+
 // The same swaps, at other times.
 pub fn Draft.retimed(self, choose_time: fn(Link) -> TimedLink) -> Draft {
   var draft = Draft { cost: @cost }

@@ -113,6 +113,19 @@ pub fn Window.swap_at(self, starts: Seconds) -> Swap {
   }
 }
 
+// When a swap's giver can be in a wing, with the change behind them. Once they've gone on again,
+// the swap no longer holds them up, since they may cross on the stage.
+pub fn giver_free_at(swap: Swap, wing: Wing, show: Show) -> Int {
+  crossing = if wing == swap.off_in { 0 } else { show.timing.cross }
+  arrives = swap.starts + show.timing.change + crossing
+  min(arrives, show.actors[swap.giver].next_entrance(swap.ends) else arrives)
+}
+
+// Whether an actor is rid of one pack in time to be fitted with the next.
+pub fn is_off_in_time(removal: Swap, fitting: Swap, show: Show) -> Bool {
+  giver_free_at(removal, fitting.on_in, show) <= fitting.ends - show.timing.change
+}
+
 // Wherever in its window the planner puts a swap, the plan's check of that swap accepts it.
 pub proof fn every_swap_in_a_window_is_safe(
   show: Show,

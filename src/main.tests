@@ -169,6 +169,17 @@ test "the plan says when the search was cut short" {
   expect report.write(outcome).contains("cut short. Another plan might cover up to 1 more.\n")
 }
 
+test "what more dressers could cover comes before any line about the search" {
+  plan = planner.make_plan(chart.parse(sample)).plan
+  expect report.write(planner.Outcome { plan, may_cover_more: 1, lost_to_crew: 2 }).contains("""
+    enters in Harbor
+
+    With enough dressers, 2 more could be covered.
+
+    The search was cut short.
+    """)
+}
+
 test "a no-break space in a name doesn't get a pack taken off its actor onstage" with scenarios {
   with_tool(() => {
     run = run_command("", input: """

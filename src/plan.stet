@@ -15,6 +15,11 @@ pub data Swap {
   on_in: Wing,
 }
 
+// A swap that crosses is a job for both wings.
+pub fn Swap.is_in(self, wing: Wing) -> Bool { @off_in == wing or @on_in == wing }
+
+pub fn Swap.overlaps(self, other: Swap) -> Bool { @starts < other.ends and other.starts < @ends }
+
 // Where one pack goes. Its first wearer is fitted before the show.
 pub data Route { first_wearer: Size, swaps: List<Swap> = [] }
 

@@ -5,13 +5,18 @@
 
 import ./draft { Draft, TimedLink }
 import ./flow { Cost }
+import ./handover
 import ./needs { Link, Need }
 import ./plan { Plan, Swap }
+import ./repair
+import ./shortage
 import ./show { Show, Wing }
+import ./timetable
 
 pub data Outcome {
   plan: Plan,
   may_cover_more: Size,  // at most this many more appearances, had the search gone on
+  lost_to_crew: Size,    // this many more would be covered without the crew lines
 }
 
 // The search can be exponential, so it settles for the best plan so far after about this many
@@ -32,16 +37,24 @@ pub fn make_plan(show: Show, effort: Size = default_effort) -> Outcome {
   claim identical(result.plan.show, show)
 
   all_needs = needs.find(show)
-  (best, unexplored) = search(show, all_needs, effort)
-  routes = without_needless_delays(best, all_needs, show).routes
-  plan = Plan.checked(show, routes) else panic("the planner broke a rule")
-  fewest_unmiked = unexplored.map(branch => branch.least_cost.unmiked).min() else best.cost.unmiked
-  Outcome { plan, may_cover_more: best.cost.unmiked - fewest_unmiked }
+  links = needs.links(show, all_needs)
+  (ideal, unexplored) = search(show, all_needs, links, effort)
+  fewest_unmiked = unexplored.map(branch => branch.least_cost.unmiked).min() else ideal.cost.unmiked
+  var best = without_needless_delays(ideal, all_needs, show)
+  if show.crew is some(crew) and not shortage.find(best.swap_before.values(), crew).is_empty() {
+    good = repair.good_draft(show, crew, all_needs, links)
+    best = timetable.without_needless_waits(good, show, crew, all_needs)
+  }
+
+  Outcome {
+    plan: Plan.checked(show, best.routes) else panic("the planner broke a rule"),
+    may_cover_more: best.cost.unmiked - fewest_unmiked,
+    lost_to_crew: max(best.cost.unmiked - ideal.cost.unmiked, 0),
+  }
 }
 
 // Returns the best draft that has no clash, and the branches that might have held a better one.
-fn search(show: Show, all_needs: [Need], effort: Size) -> (Draft, List<Branch>) {
-  links = needs.links(show, all_needs)
+fn search(show: Show, all_needs: [Need], links: [Link], effort: Size) -> (Draft, List<Branch>) {
   var branches: List<Branch> = [Branch { least_cost: Cost { unmiked: -all_needs.size } }]
   var best: Draft? = none, effort_left: Int = effort
   while best is none or effort_left > 0 {
@@ -94,7 +107,7 @@ fn Branch.choose_time(self, link: Link, all_needs: [Need], show: Show) -> TimedL
   if all_needs[link.from_need].next is some(next) {
     for wing in Wing.all {
       limit = @free_before.get((next, wing)) else continue
-      if giver_free_at(window.swap_at(starts), wing, show) >= limit { return none }
+      if handover.giver_free_at(window.swap_at(starts), wing, show) >= limit { return none }
     }
   }
 
@@ -118,16 +131,11 @@ fn Branch.split(self, clashes: [Clash], least_cost: Cost) -> List<Branch> {
 fn find_clashes(candidate: Draft, all_needs: [Need], show: Show) -> List<Clash> {
   candidate.swap_before.filter_map((need, fitting) => {
     removal = try candidate.swap_after.get(try all_needs[need].previous)
-    free_at = giver_free_at(removal, fitting.on_in, show)
-    if fitting.ends - show.timing.change >= free_at { return none }
-    Clash { need, wing: fitting.on_in, free_at }
+    if handover.is_off_in_time(removal, fitting, show) { return none }
+    Clash {
+      need,
+      wing: fitting.on_in,
+      free_at: handover.giver_free_at(removal, fitting.on_in, show),
+    }
   })
-}
-
-// When a swap's giver can be in a wing, with the change behind them. Once they've gone on again,
-// the swap no longer holds them up, since they may cross on the stage.
-fn giver_free_at(swap: Swap, wing: Wing, show: Show) -> Int {
-  crossing = if wing == swap.off_in { 0 } else { show.timing.cross }
-  arrives = swap.starts + show.timing.change + crossing
-  min(arrives, show.actors[swap.giver].next_entrance(swap.ends) else arrives)
 }

@@ -2,8 +2,8 @@ import ./chart
 import ./model { Play, Score }
 
 // A column is a second.
-fn plan_for(packs: Int, rows: [Str], effort: Size = default_effort) -> Outcome {
-  var text = "packs: {packs}\nchange: 2s\ncross: 1s\n|{"Harbor 24s".pad_end(24)}|\n"
+fn plan_for(packs: Int, rows: [Str], effort: Size = default_effort, crew: Str = "") -> Outcome {
+  var text = "packs: {packs}\nchange: 2s\ncross: 1s\n{crew}\n|{"Harbor 24s".pad_end(24)}|\n"
   for at, row in rows { text.add("Actor {at}|{row.pad_end(24)}|\n") }
   make_plan(chart.parse(text), effort)
 }
@@ -81,6 +81,24 @@ test "nobody wears two packs, even to cover a line" {
 test "a search that's cut short says what it hasn't ruled out" {
   outcome = plan_for(2, needs_two_on_one, effort: 0)
   expect outcome.unmiked_actors().size == 1 and outcome.may_cover_more == 1
+}
+
+const one_each = "left crew: Jo\nright crew: Pat"
+
+test "a swap waits for a dresser, even if it could have been first" {
+  rows = ["=L", "==L  ---------L", "            L=L", "--L  L=======L"]
+  expect plan_for(2, rows).swaps() == [(2, 0, 2), (3, 1, 3)]
+
+  outcome = plan_for(2, rows, crew: one_each)
+  expect outcome.swaps() == [(3, 1, 3), (5, 0, 2)] and outcome.lost_to_crew == 0
+}
+
+test "a pack that crosses keeps a dresser in each wing" {
+  rows = ["=L", "=R", "     R==L", "     R=L"]
+  expect plan_for(2, rows, crew: "left crew: Jo\nright crew: Pat, Raj").lost_to_crew == 0
+
+  crew = each("left crew: Jo, Sam\nright crew: Pat", "left crew: none\nright crew: Pat, Raj")
+  expect plan_for(2, rows, crew: crew).lost_to_crew == 1
 }
 
 fn Outcome.score(self) -> Score {

@@ -33,6 +33,10 @@ fn coverage(outcome: Outcome) -> Text {
   }
 
   var text = "!!!  {count} NO MICROPHONE\n!!!\n{unicode.format_table(rows, [])}"
+  if outcome.lost_to_crew > 0 {
+    text.add("\nWith enough dressers, {outcome.lost_to_crew} more could be covered.\n")
+  }
+
   if outcome.may_cover_more > 0 {
     text.add(
       "\nThe search was cut short. Another plan might cover up to {outcome.may_cover_more} more.\n"
