@@ -372,3 +372,118 @@ test "two spellings under the first headings are two actors" with scenarios {
     expect run_command("", input: input) == CommandResult { exit_code: 0, stdout }
   })
 }
+
+fn expect_plan(input: Str, exit_code: Int, stdout: Str) {
+  with_tool(() => {
+    expect run_command("", input: input) == CommandResult { exit_code, stdout }
+  })
+}
+
+test "one dresser does the urgent swap first" with scenarios {
+  input = """
+    packs: 2
+    change: 2m
+    cross: 1m
+    left crew: Jo
+    right crew: Pat
+
+    Scene | Harbor 12m | Inn 8m |
+    Ada   |==L         |        |
+    Ben   |===L  ------|-L      |
+    Cora  |          L=|===L    |
+    Dev   |---L  =====L|        |
+    """
+
+  stdout = """
+    Every speaking appearance has a microphone.
+
+    2 of 2 packs in use, with 2 swaps. A change takes 2:00 and a crossing 1:00.
+
+    CHART BY MICROPHONE
+    = speaking   - silent   . worn offstage   * swap   ! speaking with no microphone
+
+                  | Harbor 12m | Inn 8m |
+                  |0:00        |12:00   |
+    Pack 1  Ada   |==L...**    |        |
+            Cora  |      **..L=|===L....|
+    Pack 2  Ben   |===L**      |        |
+            Dev   |    **=====L|........|
+
+    BEFORE THE SHOW
+    Pack 1 onto Ada
+    Pack 2 onto Ben
+
+    STAGE LEFT SWAPS
+    Start  Done  Scene   Pack  Who  Job                 First due on
+     4:00  6:00  Harbor     2  Jo   Off Ben, onto Dev   Dev at 6:00
+     6:00  8:00  Harbor     1  Jo   Off Ada, onto Cora  Cora at 10:00
+
+    STAGE RIGHT SWAPS
+    None.
+
+    """
+
+  expect_plan(input, 0, stdout)
+}
+
+test "each job goes to the first free dresser on the crew line" with scenarios {
+  input = """
+    packs: 2
+    change: 2m
+    cross: 1m
+    left crew: Sam, Jo
+    right crew: Pat
+
+    Scene | Harbor 12m | Inn 8m |
+    Ada   |==L         |        |
+    Ben   |===L        |        |
+    Cora  |     L==L   |        |
+    Dev   |      L=====|===L    |
+    Elif  |           L|====R   |
+    """
+
+  stdout = """
+    Every speaking appearance has a microphone.
+
+    2 of 2 packs in use, with 3 swaps. A change takes 2:00 and a crossing 1:00.
+
+    CHART BY MICROPHONE
+    = speaking   - silent   . worn offstage   * swap   ! speaking with no microphone
+
+                  | Harbor 12m | Inn 8m |
+                  |0:00        |12:00   |
+    Pack 1  Ada   |==L**       |        |
+            Cora  |   **L==L** |        |
+            Elif  |         **L|====R...|
+    Pack 2  Ben   |===L**      |        |
+            Dev   |    **L=====|===L....|
+
+    BEFORE THE SHOW
+    Pack 1 onto Ada
+    Pack 2 onto Ben
+
+    STAGE LEFT SWAPS
+    Start   Done  Scene   Pack  Who  Job                  First due on
+     3:00   5:00  Harbor     1  Sam  Off Ada, onto Cora   Cora at 5:00
+     4:00   6:00  Harbor     2  Jo   Off Ben, onto Dev    Dev at 6:00
+     9:00  11:00  Harbor     1  Sam  Off Cora, onto Elif  Elif at 11:00
+
+    STAGE RIGHT SWAPS
+    None.
+
+    """
+
+  expect_plan(input, 0, stdout)
+}
+
+test "a mistake in the crew lines gets no plan" with scenarios {
+  (lines, message) = each(
+    ("left crew: Jo", `the chart needs a line such as "right crew: Pat"`),
+    ("left crew: Jo, Sam\nright crew: Pat, JO", "line 5: JO is already in the crew"),
+  )
+
+  with_tool(() => {
+    expect run_command("", input: sample.replace("30s\n", "30s\n{lines}\n"))
+      == CommandResult { exit_code: 2, stderr: "micswap: {message}\n" }
+  })
+}

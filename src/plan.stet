@@ -1,6 +1,6 @@
 // A plan and the rules that it keeps. Nothing here depends on how a plan is found.
 
-part guarantees
+part guarantees, jobs
 
 import ./clock { Seconds }
 import ./show { Actor, Appearance, Show, Wing }
@@ -27,7 +27,12 @@ pub data Route { first_wearer: Size, swaps: List<Swap> = [] }
 pub data Turn { actor: Size, from: Seconds, until: Seconds }
 
 // Only a Plan can be printed, and only safe routes make one.
-pub type Plan { pub readonly show: Show, pub readonly routes: List<Route> }
+pub type Plan {
+  pub readonly show: Show,
+  pub readonly routes: List<Route>,
+  left_jobs: List<Job>,
+  right_jobs: List<Job>,
+}
   claim @routes.size <= @show.packs
   claim every route in @routes { is_in_order(route) }
   claim every route in @routes {
@@ -43,7 +48,10 @@ pub fn Plan.checked(take show: Show, take routes: List<Route>) -> Plan? {
   if not routes.all(route => route.swaps.all(swap => is_safe(show, swap))) { return none }
   if not nobody_wears_two(show, routes) { return none }
   if not all_can_cross_between_swaps(show, routes) { return none }
-  Plan { show, routes }
+
+  left_jobs = try list_jobs(show, routes, :left)
+  right_jobs = try list_jobs(show, routes, :right)
+  Plan { show, routes, left_jobs, right_jobs }
 }
 
 // A route has one more turn than it has swaps.

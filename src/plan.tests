@@ -125,3 +125,27 @@ test "an actor crosses between losing a pack in one wing and getting one in the 
   expect allows_relay(text, Swap { ..on_the_right, starts: 270, ends: 330 })
   expect not allows_relay(text, Swap { ..on_the_right, starts: 269, ends: 329 })
 }
+
+test "a plan needs a dresser in each wing of each swap" {
+  (left, right) = (each("Jo", "none"), each("Pat, Raj", "none"))
+  show = chart.parse("left crew: {left}\nright crew: {right}\n{sample}")
+  plan = Plan.checked(show, [Route { first_wearer: 0, swaps: [to_ben] }])
+  expect (plan is none) == (left == "none" or right == "none")
+}
+
+// Each job lasts from its first time to its second.
+fn who_does(times: [(u8, u8)]) -> Text? {
+  jobs = times.map(((starts, ends)) => Job { pack: 0, swap: Swap { ..from_ada, starts, ends } })
+  given = try share_out(jobs, ["Sam", "Jo"])
+  given.filter_map(job => job.dresser).join(" ")
+}
+
+test "a job goes to the first dresser who is free for all of it" {
+  expect who_does([(0, 2), (1, 4), (2, 5), (4, 5), (9, 10)]) == "Sam Jo Sam Jo Sam"
+  expect who_does([(0, 3), (1, 4), (2, 5)]) is none
+}
+
+test "a job that takes no time can come as another starts or ends, but not in the middle" {
+  expect who_does([(0, 2), (0, 0), (1, 1), (1, 1), (2, 2)]) == "Sam Sam Jo Jo Sam"
+  expect who_does([(0, 2), (0, 2), (1, 1)]) is none
+}

@@ -2,39 +2,33 @@
 
 import unicode
 import ./clock { stopwatch }
-import ./plan { Plan, Swap }
+import ./plan { Job, Plan, Swap }
 import ./show { Show, Wing }
+
+const who_column = 4
 
 pub fn write(plan: Plan, wing: Wing) -> Text {
   title = "STAGE {wing.name.upper_ascii()} SWAPS\n"
-  swaps = swaps_in(plan, wing)
-  if swaps.is_empty() { return title + "None.\n" }
+  jobs = plan.jobs(wing)
+  if jobs.is_empty() { return title + "None.\n" }
 
   var rows: List<List<Text>> = [["Start", "Done", "Scene", "Pack", "Job", "First due on"]]
-  for (pack, swap) in swaps {
-    rows.push([
+  if plan.show.crew is not none { rows[0].insert(who_column, "Who") }
+  for Job { pack, swap, dresser } in jobs {
+    var row: List<Text> = [
       stopwatch(swap.starts),
       stopwatch(swap.ends),
       plan.show.scene_at(swap.starts).name,
       "{pack + 1}",
       job(plan.show, swap, wing),
       first_due_on(plan.show, swap),
-    ])
+    ]
+
+    if dresser is some(name) { row.insert(who_column, name) }
+    rows.push(row)
   }
 
   title + unicode.format_table(rows, [:right, :right, :left, :right])
-}
-
-// A swap that crosses is on both wings' lists.
-fn swaps_in(plan: Plan, wing: Wing) -> List<(Size, Swap)> {
-  var swaps = List<(Size, Swap)>()
-  for pack, route in plan.routes {
-    for swap in route.swaps {
-      if swap.off_in == wing or swap.on_in == wing { swaps.push((pack, swap)) }
-    }
-  }
-
-  swaps.sorted_by(((_, swap)) => swap.starts)
 }
 
 fn job(show: Show, swap: Swap, wing: Wing) -> Text {
