@@ -2,7 +2,7 @@
 
 import ./clock { Seconds }
 import ./plan { Swap }
-import ./show { Show, Timing, Wing }
+import ./show { Crew, Show, Timing, Wing }
 
 // A break in which an actor could give up a pack, in the wing where they left.
 pub data Giving { actor: Size, from: Seconds, until: Seconds, wing: Wing, crosses_after: Bool }
@@ -98,6 +98,10 @@ spec fn could_start_at(giver: Giving, taker: Taking, timing: Timing, starts: Int
 
 fn crossing_if(is_needed: Bool, timing: Timing) -> Seconds {
   if is_needed { timing.cross } else { 0 }
+}
+
+pub fn Window.is_staffed_by(self, crew: Crew) -> Bool {
+  not crew.in_wing(@off_in).is_empty() and not crew.in_wing(@on_in).is_empty()
 }
 
 pub fn Window.swap_at(self, starts: Seconds) -> Swap {

@@ -4,7 +4,14 @@
 import random
 
 pub data Bar { enters: Int, exits: Int, letter: Text, exit: Text, speaks: Bool }
-pub data Play { packs: Int, change: Int, cross: Int, rows: List<List<Bar>> }
+
+pub data Play {
+  packs: Int,
+  change: Int,
+  cross: Int,
+  rows: List<List<Bar>>,
+  crew: (Int, Int)? = none,
+}
 
 const play_seconds = 26
 
@@ -28,8 +35,37 @@ pub fn random_play(seed: u32) -> Play {
   Play { packs: 1 + rng.below(3), change: rng.below(4), cross: rng.below(3), rows }
 }
 
+// Most of the cast speaks once, early or late, so that several swaps come together.
+pub fn crowded_play(seed: u32) -> Play {
+  var rng = random.new(seed), rows = List<List<Bar>>()
+  for actor in 0..4 + rng.below(3) {
+    var bars = List<Bar>(), enters: Int = rng.below(4) + actor % 2 * 8, speaks = true
+    while enters + 5 <= play_seconds {
+      exits = enters + 3 + rng.below(3)
+      letter = ["", "L", "L", "R"][rng.below(4)]
+      bars.push(Bar { enters, exits, letter, exit: ["L", "L", "R"][rng.below(3)], speaks })
+      enters = exits + 1 + rng.below(20)
+      speaks = rng.below(3) == 0
+    }
+
+    rows.push(bars)
+  }
+
+  crew = (1 + rng.below(4) / 3, 1 + rng.below(2))
+  Play { packs: 2 + rng.below(2), change: rng.below(4), cross: rng.below(5), rows, crew }
+}
+
+fn crew_line(wing: Str, dressers: Int) -> Text {
+  names = List.filled_by(dressers, at => "{wing} {at}").join(", ")
+  "{wing} crew: {if dressers == 0 { "none" } else { names }}\n"
+}
+
 pub fn Play.chart(self) -> Text {
   var text = "packs: {@packs}\nchange: {@change}s\ncross: {@cross}s\n"
+  if @crew is some((left, right)) {
+    text.add(crew_line("left", left) + crew_line("right", right))
+  }
+
   text.add("|{"Harbor {play_seconds}s".pad_end(play_seconds)}|\n")
   for actor, bars in @rows {
     var row = ""
@@ -85,11 +121,17 @@ pub fn Play.handover(self, giver: Int, taker: Int, starts: Int) -> Handover? {
 // it.
 type Hold { actor: Int, from: Int = -99, on_in: Text = "", until: Int = 99, off_in: Text = "" }
 type Pack { hold: Hold, free_at: Int }
+type Job { wing: Text, starts: Int, ends: Int, dresser: Int = 0 }
 
 // Appearances without a microphone, their seconds, swaps and crossings. Less is better.
 pub type Score = (Int, Int, Int, Int)
 
-type Attempt { packs: List<Pack> = [], past: List<Hold> = [], score: Score = (0, 0, 0, 0) }
+type Attempt {
+  packs: List<Pack> = [],
+  past: List<Hold> = [],
+  jobs: List<Job> = [],
+  score: Score = (0, 0, 0, 0),
+}
 
 pub fn Play.best_score(self) -> Score {
   var lines = List<(Int, Bar)>(), best: Score = (99, 0, 0, 0)
@@ -104,7 +146,7 @@ pub fn Play.best_score(self) -> Score {
 }
 
 fn Play.try_all(self, lines: [(Int, Bar)], so_far: Attempt, edit best: Score) {
-  if so_far.score >= best { return }
+  if so_far.score >= best or not @can_staff(so_far.jobs, []) { return }
 
   (actor, bar) = lines.first() else {
     if @are_apart(so_far.past + so_far.packs.map(pack => pack.hold)) { best = so_far.score }
@@ -134,6 +176,7 @@ fn Play.try_all(self, lines: [(Int, Bar)], so_far: Attempt, edit best: Score) {
         free_at: bar.exits,
       }
 
+      for wing in Set.of([off_in, on_in]) { next.jobs.push(Job { wing, starts, ends }) }
       next.score.2 += 1
       if off_in != on_in { next.score.3 += 1 }
       @try_all(lines[1..], next, edit best)
@@ -144,6 +187,19 @@ fn Play.try_all(self, lines: [(Int, Bar)], so_far: Attempt, edit best: Score) {
   without.score.0 += 1
   without.score.1 += bar.exits - bar.enters
   @try_all(lines[1..], without, edit best)
+}
+
+// Tries every dresser for every job.
+fn Play.can_staff(self, jobs: [Job], given: [Job]) -> Bool {
+  (left, right) = @crew else return true
+  job = jobs.first() else return true
+  for dresser in 0..if job.wing == "L" { left } else { right } {
+    own = given.filter(other => other.wing == job.wing and other.dresser == dresser)
+    if not own.all(other => other.ends <= job.starts or job.ends <= other.starts) { continue }
+    if @can_staff(jobs[1..], given + [Job { ..job, dresser }]) { return true }
+  }
+
+  false
 }
 
 fn Play.are_apart(self, holds: [Hold]) -> Bool {

@@ -2,6 +2,8 @@
 //
 // A draft keeps every rule but one: it may fit an actor's next pack before they're rid of the last.
 // Either that fitting has to be later or the removal has to be earlier, so both are tried.
+// With a crew, it may also want more dressers than a wing has, and each way to settle that is
+// tried.
 
 import ./draft { Draft, TimedLink }
 import ./flow { Cost }
@@ -9,8 +11,8 @@ import ./handover
 import ./needs { Link, Need }
 import ./plan { Plan, Swap }
 import ./repair
-import ./shortage
-import ./show { Show, Wing }
+import ./shortage { Ruling }
+import ./show { Crew, Show, Wing }
 import ./timetable
 
 pub data Outcome {
@@ -27,6 +29,7 @@ const default_effort = 50_000_000
 type Branch {
   fit_from: Map<(Size, Wing), Int> = Map(),
   free_before: Map<(Size, Wing), Int> = Map(),
+  rulings: List<Ruling> = [],
   least_cost: Cost,
 }
 
@@ -38,31 +41,57 @@ pub fn make_plan(show: Show, effort: Size = default_effort) -> Outcome {
 
   all_needs = needs.find(show)
   links = needs.links(show, all_needs)
-  (ideal, unexplored) = search(show, all_needs, links, effort)
-  fewest_unmiked = unexplored.map(branch => branch.least_cost.unmiked).min() else ideal.cost.unmiked
-  var best = without_needless_delays(ideal, all_needs, show)
-  if show.crew is some(crew) and not shortage.find(best.swap_before.values(), crew).is_empty() {
-    good = repair.good_draft(show, crew, all_needs, links)
-    best = timetable.without_needless_waits(good, show, crew, all_needs)
+  ideal = search(show, none, all_needs, links, none, effort)
+  var best = without_needless_delays(ideal.best, all_needs, show)
+  var fewest_unmiked = ideal.fewest_unmiked
+  if show.crew is some(crew) and shortage.is_short_handed(crew, best.swap_before.values()) {
+    staffed = links.filter(link => link.window.is_staffed_by(crew))
+    good = repair.good_draft(show, crew, all_needs, staffed)
+    found = search(show, crew, all_needs, staffed, good, effort)
+    best = timetable.without_needless_waits(found.best, show, crew, all_needs)
+    fewest_unmiked = max(fewest_unmiked, found.fewest_unmiked)
   }
 
   Outcome {
     plan: Plan.checked(show, best.routes) else panic("the planner broke a rule"),
     may_cover_more: best.cost.unmiked - fewest_unmiked,
-    lost_to_crew: max(best.cost.unmiked - ideal.cost.unmiked, 0),
+    lost_to_crew: max(best.cost.unmiked - ideal.best.cost.unmiked, 0),
   }
 }
 
-// Returns the best draft that has no clash, and the branches that might have held a better one.
-fn search(show: Show, all_needs: [Need], links: [Link], effort: Size) -> (Draft, List<Branch>) {
+// The best draft that a search found with no clash or shortage, and a bound on those it didn't
+// reach.
+type Found { best: Draft, fewest_unmiked: Int }
+
+fn search(
+  show: Show,
+  crew: Crew?,
+  all_needs: [Need],
+  links: [Link],
+  take to_beat: Draft?,
+  effort: Size,
+) -> Found {
   var branches: List<Branch> = [Branch { least_cost: Cost { unmiked: -all_needs.size } }]
-  var best: Draft? = none, effort_left: Int = effort
+  var best = to_beat, effort_left: Int = effort
   while best is none or effort_left > 0 {
     branch = branches.pop() else break
     timed = links.filter_map(link => branch.choose_time(link, all_needs, show))
     candidate = draft.best(all_needs, timed, show.packs)
-    effort_left -= (all_needs.size + links.size) * candidate.routes.size + branches.size
+    effort_left -= (all_needs.size + links.size) * (candidate.routes.size + branch.rulings.size)
+      + branches.size
     if best.map(known => candidate.cost < known.cost) else true {
+      if crew is some(dressers) and shortage.tightest(candidate, dressers) is some(tightest) {
+        for ruling in tightest.rulings() {
+          branches.push(Branch {
+            ..branch,
+            rulings: branch.rulings + [ruling],
+            least_cost: candidate.cost,
+          })
+        }
+
+        continue
+      }
+
       clashes = find_clashes(candidate, all_needs, show)
       if not clashes.is_empty() {
         branches.append(branch.split(clashes, candidate.cost))
@@ -77,7 +106,9 @@ fn search(show: Show, all_needs: [Need], links: [Link], effort: Size) -> (Draft,
     branches.sort_with((a, b) => a.least_cost > b.least_cost)
   }
 
-  (best else panic("a branch with no swaps left has no clashes"), branches)
+  found = best else panic("a branch with no swaps left has no clashes")
+  fewest_unmiked = branches.map(branch => branch.least_cost.unmiked).min() else found.cost.unmiked
+  Found { best: found, fewest_unmiked }
 }
 
 // A branch may delay a fitting for a removal that its final draft doesn't have. So this starts
@@ -103,7 +134,7 @@ fn Branch.choose_time(self, link: Link, all_needs: [Need], show: Show) -> TimedL
     starts = max(starts, time + show.timing.change - window.length)
   }
 
-  if starts > window.latest { return none }
+  starts = try shortage.first_start(@rulings, link, starts)
   if all_needs[link.from_need].next is some(next) {
     for wing in Wing.all {
       limit = @free_before.get((next, wing)) else continue

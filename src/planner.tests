@@ -113,6 +113,24 @@ fn Outcome.score(self) -> Score {
   (lengths.size, lengths.sum(), swaps.size, swaps.count(swap => swap.off_in != swap.on_in))
 }
 
+// Tries each swap at every earlier second since both of its actors came off.
+fn has_needless_wait(plan: Plan) -> Bool {
+  for pack, route in plan.routes {
+    for at, swap in route.swaps {
+      bars = plan.show.actors[swap.giver].appearances + plan.show.actors[swap.taker].appearances
+      for starts in 0..swap.starts {
+        if bars.any(bar => starts < bar.exits <= swap.starts) { continue }
+
+        var routes = plan.routes
+        routes[pack].swaps[at] = Swap { ..swap, starts, ends: starts + swap.ends - swap.starts }
+        if Plan.checked(plan.show, routes) is not none { return true }
+      }
+    }
+  }
+
+  false
+}
+
 fn compare_with_model(play: Play) {
   show = chart.parse(play.chart())
   best = play.best_score()
@@ -124,6 +142,7 @@ fn compare_with_model(play: Play) {
 
   hasty = make_plan(show, effort: 0)
   expect hasty.score().0 - hasty.may_cover_more <= best.0 <= hasty.score().0
+  expect not has_needless_wait(outcome.plan) and not has_needless_wait(hasty.plan)
 }
 
 test "the plan is as good as the best of all plans" (seed: u32) {
@@ -159,4 +178,36 @@ test "it's the best when the first draft has a clash, too" {
 test "it's the best when crossing backstage takes longer than an appearance" {
   set_time_limit(120s)
   expect compare_those_that_clash(seed => Play { ..model.random_play(seed), cross: 7 }) >= 100
+}
+
+test "the plan is the best that a crew can carry out" (seed: u32) {
+  compare_with_model(Play { ..model.random_play(seed), crew: each((1, 1), (0, 1), (2, 0), (0, 0)) })
+}
+
+// A good draft to beat would hide a branch that the search had lost, so this gives it none.
+fn unaided_score(show: Show) -> Score {
+  all_needs = needs.find(show)
+  found = search(show, show.crew, all_needs, needs.links(show, all_needs), none, default_effort)
+  plan = Plan.checked(show, found.best.routes) else panic("the search broke a rule")
+  Outcome { plan, may_cover_more: 0, lost_to_crew: 0 }.score()
+}
+
+test "a plan that fits the crew is kept, and one that doesn't gives way to the best that does" {
+  set_time_limit(120s)
+  var kept = 0, replaced = 0
+  for seed in 0..10_000 {
+    play = model.crowded_play(u32(seed))
+    show = chart.parse(play.chart())
+    routes = make_plan(Show { ..show, crew: none }).plan.routes
+    if Plan.checked(show, routes) is none {
+      compare_with_model(play)
+      expect unaided_score(show) == play.best_score()
+      replaced += 1
+    } else {
+      expect make_plan(show).plan.routes == routes
+      kept += 1
+    }
+  }
+
+  expect kept >= 1000 and replaced >= 1000
 }

@@ -4,8 +4,8 @@ fn are_enough(dressers: Int, times: [(u8, u8)]) -> Bool {
     Swap { giver: 0, taker: 1, starts, ends, off_in: :left, on_in: :left }
   })
 
-  find(swaps, Crew { left: List.filled_by(dressers, at => "Dresser {at}"), right: ["Pat"] })
-    .is_empty()
+  crew = Crew { left: List.filled_by(dressers, at => "Dresser {at}"), right: ["Pat"] }
+  not is_short_handed(crew, swaps)
 }
 
 test "a wing needs a dresser for each job that's going at once" {

@@ -27,7 +27,7 @@ pub fn Timetable.new(show: Show, crew: Crew, needs: [Need]) -> Timetable {
 // place of any swap from the same need or to the same need, so those don't hold it up.
 pub fn Timetable.earliest(self, link: Link) -> TimedLink? {
   window = link.window
-  if [window.off_in, window.on_in].any(wing => @crew.in_wing(wing).is_empty()) { return none }
+  if not window.is_staffed_by(@crew) { return none }
 
   var starts: Int = window.earliest
   if @needs[link.to_need].previous is some(previous) and @swap_after[previous] is some(removal) {
