@@ -638,3 +638,13 @@ test "a mistake in the crew lines gets no plan" with scenarios {
       == CommandResult { exit_code: 2, stderr: "micswap: {message}\n" }
   })
 }
+
+const musical: [u8] = embed "../examples/musical.txt"
+const musical_plan: [u8] = embed "../test/musical_plan.txt"
+
+test "with four dressers a wing, the musical keeps the plan that it has with any number"
+    with scenarios {
+  input =
+    musical.utf8_lossy().replace("Jo", "Jo, Sam, Kit, Lou").replace("Pat", "Pat, Raj, Tia, Uma")
+  expect_plan(input, 1, musical_plan.utf8_lossy())
+}

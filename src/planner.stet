@@ -2,15 +2,16 @@
 //
 // A draft keeps every rule but one: it may fit an actor's next pack before they're rid of the last.
 // Either that fitting has to be later or the removal has to be earlier, so both are tried.
-// With a crew, it may also want more dressers than a wing has, and each way to settle that is
-// tried.
+//
+// If that plan wants more dressers than a wing has, a second search also tries each way to settle
+// who gets them. If it can't finish, its best draft is improved a stretch at a time.
 
 import ./draft { Draft, TimedLink }
 import ./flow { Cost }
 import ./handover
 import ./needs { Link, Need }
 import ./plan { Plan, Swap }
-import ./repair
+import ./repair { Repairer }
 import ./shortage { Ruling }
 import ./show { Crew, Show, Wing }
 import ./timetable
@@ -46,8 +47,9 @@ pub fn make_plan(show: Show, effort: Size = default_effort) -> Outcome {
   var fewest_unmiked = ideal.fewest_unmiked
   if show.crew is some(crew) and shortage.is_short_handed(crew, best.swap_before.values()) {
     staffed = links.filter(link => link.window.is_staffed_by(crew))
-    good = repair.good_draft(show, crew, all_needs, staffed)
-    found = search(show, crew, all_needs, staffed, good, effort)
+    var repairer = Repairer(show, crew, all_needs, staffed)
+    var found = search(show, crew, all_needs, staffed, repairer.first_draft(), effort / 2)
+    if found.is_cut_short { found.best = repairer.improve(found.best, effort) }
     best = timetable.without_needless_waits(found.best, show, crew, all_needs)
     fewest_unmiked = max(fewest_unmiked, found.fewest_unmiked)
   }
@@ -61,7 +63,7 @@ pub fn make_plan(show: Show, effort: Size = default_effort) -> Outcome {
 
 // The best draft that a search found with no clash or shortage, and a bound on those it didn't
 // reach.
-type Found { best: Draft, fewest_unmiked: Int }
+type Found { best: Draft, is_cut_short: Bool, fewest_unmiked: Int }
 
 fn search(
   show: Show,
@@ -82,13 +84,12 @@ fn search(
     if best.map(known => candidate.cost < known.cost) else true {
       if crew is some(dressers) and shortage.tightest(candidate, dressers) is some(tightest) {
         for ruling in tightest.rulings() {
-          branches.push(Branch {
-            ..branch,
-            rulings: branch.rulings + [ruling],
-            least_cost: candidate.cost,
-          })
+          rulings = branch.rulings + [ruling]
+          branches.push(Branch { ..branch, rulings, least_cost: candidate.cost })
         }
 
+        // Repair is better at finding good drafts, so this effort goes into raising the bound.
+        put_most_promising_last(edit branches)
         continue
       }
 
@@ -103,12 +104,16 @@ fn search(
     }
 
     // That line of search has ended, so take up the most promising one next.
-    branches.sort_with((a, b) => a.least_cost > b.least_cost)
+    put_most_promising_last(edit branches)
   }
 
   found = best else panic("a branch with no swaps left has no clashes")
   fewest_unmiked = branches.map(branch => branch.least_cost.unmiked).min() else found.cost.unmiked
-  Found { best: found, fewest_unmiked }
+  Found { best: found, is_cut_short: not branches.is_empty(), fewest_unmiked }
+}
+
+fn put_most_promising_last(edit branches: List<Branch>) {
+  branches.sort_with((a, b) => a.least_cost > b.least_cost)
 }
 
 // A branch may delay a fitting for a removal that its final draft doesn't have. So this starts

@@ -23,6 +23,11 @@ pub fn Timetable.new(show: Show, crew: Crew, needs: [Need]) -> Timetable {
   Timetable { show, crew, needs, swap_before: no_swaps, swap_after: no_swaps }
 }
 
+// Takes the swaps of a draft that fits the crew, at the times that it gives them.
+pub fn Timetable.add_all(edit self, draft: Draft) {
+  for link in draft.all_links() { @add(link, draft.swap_before[link.to_need]) }
+}
+
 // The first time that a link's swap could start, with the others left alone. It would take the
 // place of any swap from the same need or to the same need, so those don't hold it up.
 pub fn Timetable.earliest(self, link: Link) -> TimedLink? {
@@ -115,8 +120,7 @@ pub fn Timetable.apply_to(self, draft: Draft) -> Draft {
 pub fn without_needless_waits(draft: Draft, show: Show, crew: Crew, needs: [Need]) -> Draft {
   links = draft.all_links()
   var timetable = Timetable(show, crew, needs)
-  for link in links { timetable.add(link, draft.swap_before[link.to_need]) }
-
+  timetable.add_all(draft)
   loop {
     before = copy timetable.swap_before
     for link in links {
