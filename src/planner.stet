@@ -46,10 +46,7 @@ pub fn make_plan(show: Show, effort: Size = default_effort) -> Outcome {
   var best = without_needless_delays(ideal.best, all_needs, show)
   var fewest_unmiked = ideal.fewest_unmiked
   if show.crew is some(crew) and shortage.is_short_handed(crew, best.swap_before.values()) {
-    staffed = links.filter(link => link.window.is_staffed_by(crew))
-    var repairer = Repairer(show, crew, all_needs, staffed)
-    var found = search(show, crew, all_needs, staffed, repairer.first_draft(), effort / 2)
-    if found.is_cut_short { found.best = repairer.improve(found.best, effort) }
+    found = search_for_crew(show, crew, all_needs, links, effort)
     best = timetable.without_needless_waits(found.best, show, crew, all_needs)
     fewest_unmiked = max(fewest_unmiked, found.fewest_unmiked)
   }
@@ -64,6 +61,23 @@ pub fn make_plan(show: Show, effort: Size = default_effort) -> Outcome {
 // The best draft that a search found with no clash or shortage, and a bound on those it didn't
 // reach.
 type Found { best: Draft, is_cut_short: Bool, fewest_unmiked: Int }
+
+fn search_for_crew(
+  show: Show,
+  crew: Crew,
+  all_needs: [Need],
+  links: [Link],
+  effort: Size,
+) -> Found {
+  staffed = links.filter(link => link.window.is_staffed_by(crew))
+  var repairer = Repairer(show, crew, all_needs, staffed)
+  var found = search(show, crew, all_needs, staffed, repairer.first_draft(), effort / 4)
+  if found.is_cut_short {
+    found.best = repairer.improve(found.best, effort - effort / 4)
+  }
+
+  found
+}
 
 fn search(
   show: Show,
