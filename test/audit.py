@@ -11,6 +11,7 @@ from pack_chart import check_chart
 from shows import random_show, scene_at, stopwatch, write_chart
 
 Swap = namedtuple("Swap", "starts ends pack giver taker off_in on_in")
+Plan = namedtuple("Plan", "top swaps unmiked")
 SWAP_HEADING = ["Start", "Done", "Scene", "Pack", "Job", "First due on"]
 WARNING_ROW = r"!!!  (A\d+) +(\S+) to (\S+) +enters in (\S+)"
 SUMMARY = r"(\d+) of (\d+) packs? in use, with (\d+) swaps?\. .* takes (\S+) and a crossing (\S+)\."
@@ -37,6 +38,9 @@ def seconds(time):
 
 def read_swaps(show, section, wing):
     heading, *rows = [re.split(r"  +", line.strip()) for line in section.strip().splitlines()]
+    if show.crew and rows:
+        assert heading.pop(4) == "Who"
+    dressers = [row.pop(4) for row in rows] if show.crew else None
     assert heading == (SWAP_HEADING if rows else ["None."])
     swaps = []
     for starts, ends, scene, pack, job, first_due in rows:
@@ -46,7 +50,27 @@ def read_swaps(show, section, wing):
         swaps.append(swap)
     assert swaps == sorted(swaps, key=lambda swap: swap.starts)
     assert len(set(swaps)) == len(swaps)
+    assert not show.crew or dressers == share_out(show.crew[wing], swaps)
     return set(swaps)
+
+
+def share_out(names, jobs):
+    """Who does each job, going down the list, or None if there's one that nobody is free for."""
+    given = []
+    for job in jobs:
+        busy = {name for name, had in given if had.starts < job.ends and job.starts < had.ends}
+        free = [name for name in names if name not in busy]
+        if not free:
+            return None
+        given.append((free[0], job))
+    return [name for name, _ in given]
+
+
+def fits_crew(show, swaps):
+    return not show.crew or all(
+        share_out(names, sorted(s for s in swaps if wing in (s.off_in, s.on_in))) is not None
+        for wing, names in show.crew.items()
+    )
 
 
 def read_job(job, wing):
@@ -137,6 +161,16 @@ def earliest_start(show, swap, swaps):
     return math.ceil(max(both_off, time + show.cross * (wing != swap.on_in) - carry))
 
 
+def check_wait(show, swap, swaps):
+    """A swap starts as soon as its actors are ready, or else as soon as it has its dressers."""
+    ready, others = earliest_start(show, swap, swaps), swaps - {swap}
+    for starts in sorted({ready} | {other.ends for other in others if other.ends > ready}):
+        moved = swap._replace(starts=starts, ends=starts + swap.ends - swap.starts)
+        if fits_crew(show, others | {moved}):
+            break
+    assert swap.starts == starts, swap
+
+
 def check_warning(show, top, unmiked):
     """The plan begins with the appearances that have no microphone, in order of entrance."""
     title, *lines = top.split("\n\n")[0].splitlines()
@@ -163,19 +197,35 @@ def check_summary(show, top, turns, swaps):
     assert re.findall(SUMMARY, top) == [(*map(str, counts), *times)]
 
 
-def audit(seed, actors, scenes, packs, change=90, cross=50):
+def audit(seed, actors, scenes, packs, change=90, cross=50, crew=None):
     rng = random.Random(seed)
     show = random_show(rng, actors, scenes, packs, change, cross)
+    if crew:
+        left, right = crew
+        show = show._replace(crew={"L": ["Sam", "Jo", "Kit"][:left], "R": ["Raj", "Pat"][:right]})
     chart = write_chart(rng, show)
-    run = subprocess.run([os.environ["PROGRAM"]], input=chart, capture_output=True, text=True)
     try:
-        return check_plan(show, run)
+        plan = check_plan(show, chart)
+        if crew:
+            ideal = check_plan(show._replace(crew=None), re.sub(r".* crew: .*\n", "", chart))
+            check_against_ideal(show, plan, ideal)
+        return len(plan.swaps)
     except Exception:
         print(chart)
         raise
 
 
-def check_plan(show, run):
+def check_against_ideal(show, plan, ideal):
+    """The ideal is the plan without the crew lines."""
+    lost = len(plan.unmiked) - len(ideal.unmiked)
+    said = re.findall(r"!!!.*\n\nWith enough dressers, (.*) more could be covered\.\n\n", plan.top)
+    assert said == ([str(lost)] if lost > 0 else [])
+    if fits_crew(show, ideal.swaps):
+        assert plan == ideal
+
+
+def check_plan(show, chart):
+    run = subprocess.run([os.environ["PROGRAM"]], input=chart, capture_output=True, text=True)
     assert run.stderr == "", run.stderr
     top, left, right = re.split(r"STAGE \w+ SWAPS\n", run.stdout)
     left, right = read_swaps(show, left, "L"), read_swaps(show, right, "R")
@@ -184,7 +234,7 @@ def check_plan(show, run):
 
     turns = follow_packs(show, top, swaps)
     for swap in swaps:
-        assert swap.starts == earliest_start(show, swap, swaps), swap
+        check_wait(show, swap, swaps)
 
     unmiked = []
     for actor, bars in show.cast.items():
@@ -198,7 +248,7 @@ def check_plan(show, run):
     check_summary(show, top, turns, swaps)
     check_chart(show, top, turns, unmiked)
     assert run.returncode == (1 if unmiked else 0)
-    return len(swaps)
+    return Plan(top, swaps, unmiked)
 
 
 assert sum(audit(seed, actors=12, scenes=12, packs=seed % 13) for seed in range(100)) > 500
@@ -208,3 +258,9 @@ assert audit(0, actors=60, scenes=30, packs=20) > 200
 for change, cross in [(0, 0), (0, 120), (150, 0), (30, 240)]:
     assert sum(audit(seed, 12, 12, 1 + seed % 10, change, cross) for seed in range(30)) > 150
     assert audit(1, 40, 24, 15, change, cross) > 100
+
+for change, cross in [(90, 50), (0, 120), (150, 0), (30, 240)]:
+    for crew in [(1, 1), (2, 1), (3, 2), (0, 2)]:
+        assert sum(audit(seed, 12, 8, 2 + seed, change, cross, crew) for seed in range(6)) > 10
+    assert audit(1, 26, 18, 10, change, cross, crew=(2, 1)) > 40
+assert audit(0, 12, 8, 4, change=0, cross=0, crew=(0, 0)) == 0

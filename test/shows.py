@@ -6,7 +6,8 @@ from collections import namedtuple
 from fractions import Fraction
 
 # `times` has the start of each column, and then the end of the show.
-Show = namedtuple("Show", "packs change cross blocks times cast")
+# `crew`, if there is one, has each wing's dressers by its letter.
+Show = namedtuple("Show", "packs change cross blocks times cast crew", defaults=[None])
 Scene = namedtuple("Scene", "name heading starts ends columns")
 Bar = namedtuple("Bar", "enters exits entry exit speaks column drawing")
 
@@ -45,6 +46,9 @@ def random_bars(rng, times, edges):
 def write_chart(rng, show):
     """Each block has its rows in a new order, and all but the first leave out some blank ones."""
     lines = [f"packs: {show.packs}", f"change: {show.change}s", f"cross: {show.cross}s"]
+    if show.crew:
+        lines.append(f"left crew: {', '.join(show.crew['L']) or 'none'}")
+        lines.append(f"right crew: {', '.join(show.crew['R']) or 'none'}")
     for block in show.blocks:
         lines.append("|".join(["", *(scene.heading for scene in block), ""]))
         for name in rng.sample(list(show.cast), len(show.cast)):
