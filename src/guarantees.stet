@@ -185,3 +185,27 @@ pub proof fn an_actor_has_time_between_packs(
   prove swaps.has(removal) and swaps.has(fitting)
   prove can_cross_between(plan.show, removal, fitting)
 }
+
+// So a pack that crosses has a dresser in each wing, both for the whole swap.
+pub proof fn a_swap_is_a_job_in_each_of_its_wings(plan: Plan, pack: Size, swap: Swap, wing: Wing) {
+  require pack < plan.routes.size, plan.routes[pack].swaps.has(swap)
+  require wing == swap.off_in or wing == swap.on_in
+  claim any job in plan.jobs(wing) { job.pack == pack and job.swap == swap }
+}
+
+pub proof fn a_job_has_a_dresser_of_its_own_wing(plan: Plan, crew: Crew) {
+  require plan.show.crew == crew
+  claim every job in plan.jobs(:left) { job.dresser is some(name) and crew.left.has(name) }
+  claim every job in plan.jobs(:right) { job.dresser is some(name) and crew.right.has(name) }
+}
+
+// One is done by the time that the other starts, even if it takes no time.
+pub proof fn no_dresser_has_two_jobs_at_once(plan: Plan, wing: Wing, first: Size, second: Size) {
+  require plan.show.crew is not none, first < second < plan.jobs(wing).size
+
+  spec one = plan.jobs(wing)[first]
+  spec other = plan.jobs(wing)[second]
+  claim if one.dresser == other.dresser {
+    one.swap.ends <= other.swap.starts or other.swap.ends <= one.swap.starts
+  }
+}

@@ -15,14 +15,43 @@ pub fn Plan.jobs(self, wing: Wing) -> [Job] {
   }
 }
 
+spec fn lists_every_swap(routes: [Route], wing: Wing, jobs: [Job]) -> Bool {
+  every pack, route in routes {
+    every swap in route.swaps {
+      if swap.is_in(wing) {
+        any job in jobs { job.pack == pack and job.swap == swap }
+      }
+    }
+  }
+}
+
+spec fn is_staffed(show: Show, wing: Wing, jobs: [Job]) -> Bool {
+  crew = show.crew else return true
+  are_shared_among(jobs, crew.in_wing(wing))
+}
+
+spec fn are_shared_among(jobs: [Job], dressers: [Text]) -> Bool {
+  every at, job in jobs {
+    job.dresser is some(name) and dressers.has(name) and every earlier in 0..at {
+      jobs[earlier].dresser != job.dresser or not jobs[earlier].swap.overlaps(job.swap)
+    }
+  }
+}
+
 // Returns none if the wing's crew can't do them all.
 fn list_jobs(show: Show, routes: [Route], wing: Wing) -> List<Job>? {
+  claim if result is some(listed) {
+    lists_every_swap(routes, wing, listed) and is_staffed(show, wing, listed)
+  }
+
   jobs = jobs_in(routes, wing)
   crew = show.crew else return jobs
   share_out(jobs, crew.in_wing(wing))
 }
 
 fn jobs_in(routes: [Route], wing: Wing) -> List<Job> {
+  claim lists_every_swap(routes, wing, result)
+
   var jobs = List<Job>()
   for pack, route in routes {
     for swap in route.swaps {
@@ -35,6 +64,12 @@ fn jobs_in(routes: [Route], wing: Wing) -> List<Job> {
 
 // Going down the list, a job goes to the first dresser who is free for all of it.
 fn share_out(jobs: [Job], dressers: [Text]) -> List<Job>? {
+  claim if result is some(shared) { are_shared_among(shared, dressers) }
+  claim if result is some(shared) {
+    shared.size == jobs.size
+      and every at, job in jobs { shared[at].pack == job.pack and shared[at].swap == job.swap }
+  }
+
   var given = List<Job>()
   for job in jobs {
     dresser = try dressers.first_where(name => is_free(name, given, job.swap))

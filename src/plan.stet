@@ -3,7 +3,7 @@
 part guarantees, jobs
 
 import ./clock { Seconds }
-import ./show { Actor, Appearance, Show, Wing }
+import ./show { Actor, Appearance, Crew, Show, Wing }
 
 // The giver and the taker are positions in the show's list of actors.
 pub data Swap {
@@ -40,6 +40,8 @@ pub type Plan {
   }
   claim nobody_wears_two(@show, @routes)
   claim all_can_cross_between_swaps(@show, @routes)
+  claim lists_every_swap(@routes, :left, @left_jobs) and is_staffed(@show, :left, @left_jobs)
+  claim lists_every_swap(@routes, :right, @right_jobs) and is_staffed(@show, :right, @right_jobs)
 
 // Returns none if the routes break a rule.
 pub fn Plan.checked(take show: Show, take routes: List<Route>) -> Plan? {
