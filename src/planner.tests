@@ -211,3 +211,8 @@ test "a plan that fits the crew is kept, and one that doesn't gives way to the b
 
   expect kept >= 1000 and replaced >= 1000
 }
+
+test "it's the best when a swap may wait both for a dresser and for its taker's last pack" {
+  set_time_limit(120s)
+  expect compare_those_that_clash(seed => Play { ..model.random_play(seed), crew: (1, 1) }) >= 100
+}
