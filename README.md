@@ -26,6 +26,7 @@ Femi   |                |     L==L   |              |------L           |
 ```
 
 - `packs` is how many microphones there are. `change` is the time to take one off an actor and put it on another. `cross` is the time to get from one wing to the other. With `--packs N`, the `packs:` line may be left out. If it's there, N is used instead, but a malformed or repeated line is still refused.
+- `left crew` and `right crew` are optional, and name [the dressers](#the-crew).
 - A heading is a scene's name and its length, such as `45s`, `8m` or `1h5m30s`, with no space in it. A scene's columns share its time equally, so widen it for finer timing. A bar is rounded outward to whole seconds. An interval is a scene with nobody onstage.
 - `=` is speaking, `-` is silent, and a space is offstage. A bar with any `=` needs a microphone all the way through.
 - A bar ends with its exit side, `L` or `R`. It may begin with its entrance side, and otherwise the actor enters where they last left. A letter's column counts as onstage.
@@ -84,6 +85,21 @@ Times count from the start of the show. A pack comes off in the wing where its w
 
 A pack goes straight from one speaker to the next, and never waits on a table or with a third actor. Within that, the plan leaves as few speaking appearances uncovered as it can. Among equals, it prefers the least time uncovered, then the fewest swaps, then the fewest crossings. On a large chart, such as one of three dozen actors, the search may be cut short, and the plan says so if that could have cost an appearance its microphone. A cast of 40 in 24 scenes takes a second or two, and 200 in 80 scenes ten to twenty.
 
+## The crew
+
+Without crew lines, the plan uses as many dressers as it likes. To get one that your crew can carry out, name them, as examples/musical.txt does:
+
+    left crew: Jo, Sam
+    right crew: Pat
+
+- Give both lines or neither, and write `none` for a wing that has nobody. Names match as actors' names do. A chart is refused for an empty name, `none` among names, a dresser named twice or a dresser with an actor's name.
+- Every job on a wing's list takes one of that wing's dressers from Start to Done, even if it takes no time. So a pack that crosses takes one from each wing, for the whole swap. A dresser may start a job at the second when their last is done. Fittings before the show need nobody.
+- If the plan without the crew lines fits the crew, that's the plan. Otherwise it's the best one that fits, by the same aims. A swap may wait, move to another break or give way to another, but none could start earlier in its break with the others left alone.
+- Each swap list has a `Who` column. Going down the list, a job goes to the first dresser on that wing's line who is free for all of it.
+- If the plan covers fewer appearances than it would without the crew lines, the `!!!` list is followed by `With enough dressers, 2 more could be covered.` Volunteers would cover that many, with no more packs.
+
+With a crew, the search is often cut short on a full show, and says so in the same way. Its number is never too low, but may be well above what's possible. The musical, with 26 actors in 18 scenes, takes about two seconds. A cast of 100 in 50 scenes takes about ten, and 200 in 80 from half a minute to four minutes.
+
 ## How far to trust it
 
 **Checked on every run,** before anything is printed. A plan that failed would stop the program.
@@ -92,6 +108,7 @@ A pack goes straight from one speaker to the next, and never waits on a table or
 - A swap takes the pack off whoever is wearing it, and both actors are offstage for the whole of it.
 - A pack comes off in the wing where the chart has its giver leave, and goes on where it has the taker enter, if it says. Every swap allows the changing time, and the crossing time too if those wings differ.
 - An actor has time to cross between a change and their last exit or next entrance, and between giving up one pack and getting the next in the same break. An entrance whose side isn't known counts as the far side.
+- Every swap is a job in each wing where its pack comes off or goes on. With a crew, every job has a dresser from that wing's line, and none of them has two of its jobs at once. That nobody is on both lines is only tested.
 
 **Proved.**
 - Any plan that passes that check keeps all of those rules. src/guarantees.stet states them apart from the check, except for the number of packs, which is a claim of `Plan` itself.
@@ -103,6 +120,6 @@ A pack goes straight from one speaker to the next, and never waits on a table or
 The proofs about a plan start from the chart as it was read. Apart from that `!!!`, they stop before the plan is turned into text.
 
 **Only tested.**
-- Reading the chart, printing the plan, and the exit codes. test/audit.py follows printed plans as a crew would, on random shows of many blocks and up to 60 actors. It reads the warning, the summary, each mark of the chart by microphone and each column of the swap lists, and follows every pack and actor through the show.
-- That the planner always ends with a whole plan that passes the check, that a pack goes only to someone who speaks with it, and that each swap starts as early as it can. The audit covers these too.
-- That the plan is the best one, or says how many more appearances might have been covered. Only shows of up to four actors are compared with src/model.tests, which tries every plan. The routing of many packs is tested by itself, on random networks.
+- Reading the chart, printing the plan, and the exit codes. test/audit.py follows printed plans as a crew would, on random shows of many blocks and up to 60 actors. With a crew, its shows have up to 26. It reads the warning, the summary, each mark of the chart by microphone and each column of the swap lists, and follows every pack and actor through the show.
+- That the planner always ends with a whole plan that passes the check, that a pack goes only to someone who speaks with it, and that each swap starts as early as it can. With a crew, that a job goes to the first dresser who is free, that a plan which already fits is kept, and how many more appearances enough dressers could cover. The audit covers these too.
+- That the plan is the best one, or says how many more appearances might have been covered. Only shows of up to four actors, or six with a crew, are compared with src/model.tests, which tries every plan. The routing of many packs is tested by itself, on random networks. test/musical.py checks the musical's time and coverage with one dresser in each wing, and that it gets the same plan twice.

@@ -16,6 +16,13 @@ import ./report
 //
 // = is speaking, - is silent, and L or R is a side. Each bar ends with its exit side.
 // Every actor needs a row under the first headings, even a blank one.
+//
+// To plan for the dressers that you have, with a name on every job, add both of these lines.
+// Write "none" for a wing that has nobody.
+//
+// left crew: Jo, Sam
+// right crew: Pat
+//
 // It exits with 1 if a speaking appearance has no microphone, and 2 if it can't read the chart.
 data Options {
   chart: cli.FileOrDash?,

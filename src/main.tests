@@ -56,6 +56,12 @@ test "it plans a chart from a file or from standard input" with scenarios {
   })
 }
 
+test "the help describes the crew lines" with scenarios {
+  with_tool(() => {
+    expect run_command("--help").stdout.contains("left crew: Jo, Sam\nright crew: Pat\n")
+  })
+}
+
 const lighthouse: [u8] = embed "../examples/lighthouse.txt"
 const readme: [u8] = embed "../README.md"
 

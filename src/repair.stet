@@ -62,7 +62,7 @@ fn Repairer.redo_around(edit self, time: Int, current: Draft, limit: Cost) -> Dr
 }
 
 // Books as many of a draft's swaps as fit, and drafts again from the links that are still possible.
-// This ends, since a link that doesn't fit is dropped for good.
+// This ends, since each round drops a link for good, or else moves up a swap of the same draft.
 // It gives up once the cost is above `limit`.
 fn Repairer.fill(edit self, take booked: Timetable, take links: List<Link>, limit: Cost) -> Draft? {
   @rng.shuffle(edit links)
