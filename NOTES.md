@@ -1,18 +1,19 @@
 # Notes
 
 ## Open questions about the spec
-None.
+- Should a dresser's copy leave out the `!!!` warning? The ticket for `--for` asks for just a heading and jobs, but SPEC.md and rules 4 and 6 have every plan say who has no microphone, and whether the search was cut short. So when somebody has none, the copy begins with the full plan's warning, whole. On the musical, that adds 19 lines. Leaving it out would take an exception to both rules.
 
 ## Rules that must always hold
 1. No microphone is on two actors at once.
 2. A swap happens only while both actors are offstage. A silent appearance counts as onstage.
 3. Every handover allows the stated changing time, and the crossing time if the pack changes wings.
-4. Every speaking appearance has a microphone from entrance to exit, or is listed at the top of the plan.
+4. Every speaking appearance has a microphone from entrance to exit, or is listed at the top of the plan, and of each dresser's copy.
 5. The plan uses no more packs than the theater has, and nobody wears two at once.
-6. Nobody goes without a microphone if the rules here allow a plan that leaves fewer uncovered. If the search couldn't make sure of that, the plan says so.
+6. Nobody goes without a microphone if the rules here allow a plan that leaves fewer uncovered. If the search couldn't make sure of that, the plan says so, and so does each dresser's copy.
 7. No plan is printed for a chart that names an actor who has no row under its first headings.
 8. With a crew, every job has a dresser of its own wing, and no dresser has two jobs at once. Waiting for a dresser breaks none of the rules above.
 9. A chart always gets the same plan. Planning for a crew changes neither the plan nor the speed of a chart without crew lines.
+10. A dresser's copy has every job that the full plan gives them, with the same times and pack, and nobody else's. `--for` changes nothing about the plan itself.
 
 ## Other rules
 - A pack never waits on a table or with a third actor, and comes off in the wing where its wearer left, even if that costs a line. Both actors are offstage from when it starts to come off one until it's on the other.
