@@ -4,7 +4,7 @@ import unicode
 import ./bars
 import ./clock { Seconds }
 import ./mistakes { Mistake, Problem, Setting }
-import ./show { Actor, Block, Crew, Scene, Show, Timing }
+import ./show { Actor, Block, Crew, Dresser, Scene, Show, Timing, Wing }
 
 // What has been read so far.
 type Reader {
@@ -78,6 +78,19 @@ fn key_of(name: Str) -> Text {
   }
 
   unicode.name_key(unicode.words(visible).join(" "))
+}
+
+// Matches a name as the crew lines do, and returns it as they write it.
+pub fn find_dresser(show: Show, typed: Str) -> Dresser? {
+  crew = try show.crew
+  key = key_of(typed)
+  for wing in Wing.all {
+    for name in crew.in_wing(wing) {
+      if key_of(name) == key { return Dresser { name, wing } }
+    }
+  }
+
+  none
 }
 
 fn Reader.read_setting(edit self, line: Str) {

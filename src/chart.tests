@@ -323,3 +323,20 @@ test "a dresser with an actor's name is reported at the later line" {
   expect mistake_in("{block}right crew: Jo, ADA\n{block}")
     == "line 6: ADA can't be both an actor and a dresser"
 }
+
+fn dresser_in(lines: Str, typed: Str) -> Dresser? {
+  find_dresser(parse("{settings}{lines}\n|A 4m|\nAda|=L  |"), typed)
+}
+
+test "a dresser is found however the name is typed, and keeps the crew line's spelling" {
+  lines = "left crew: Sam, Mary  Jo\nright crew: pat, Zoë"
+  expect dresser_in(lines, each("Mary Jo", " mary   JO ", "Mary\u{a0}J\u{200b}o"))
+    == Dresser { name: "Mary  Jo", wing: :left }
+  expect dresser_in(lines, "Pat") == Dresser { name: "pat", wing: :right }
+  expect dresser_in(lines, "ZOE\u{308}") == Dresser { name: "Zoë", wing: :right }
+}
+
+test "only a whole name on a crew line is a dresser" {
+  typed = each("Kim", "Ada", "Mary", "MaryJo", "Zoe", "Zoë, Mary Jo", "none", "")
+  expect dresser_in(each("", "left crew: Zoë, Mary Jo\nright crew: none"), typed) is none
+}

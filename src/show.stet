@@ -27,6 +27,8 @@ pub fn Crew.in_wing(self, wing: Wing) -> [Text] {
   }
 }
 
+pub data Dresser { name: Text, wing: Wing }
+
 pub data Actor { name: Text, appearances: List<Appearance> }
   where every i in 1..appearances.size { appearances[i - 1].exits <= appearances[i].enters }
 
