@@ -15,6 +15,22 @@ pub fn Plan.jobs(self, wing: Wing) -> [Job] {
   }
 }
 
+pub fn Plan.jobs_of(self, dresser: Dresser) -> List<Job> {
+  @jobs(dresser.wing).filter(job => job.dresser == dresser.name)
+}
+
+// The other wing's dresser, for a job on this wing's list whose pack crosses.
+pub fn Plan.partner(self, job: Job, wing: Wing) -> Text? {
+  swap = job.swap
+  if swap.off_in == swap.on_in { return none }
+
+  far_wing = if wing == swap.off_in { swap.on_in } else { swap.off_in }
+  far_job = @jobs(far_wing).first_where(other => other.pack == job.pack and other.swap == swap)
+    else panic("a swap is a job in each of its wings")
+
+  far_job.dresser
+}
+
 spec fn lists_every_swap(routes: [Route], wing: Wing, jobs: [Job]) -> Bool {
   every pack, route in routes {
     every swap in route.swaps {

@@ -3,7 +3,7 @@
 part guarantees, jobs
 
 import ./clock { Seconds }
-import ./show { Actor, Appearance, Crew, Show, Wing }
+import ./show { Actor, Appearance, Crew, Dresser, Show, Wing }
 
 // The giver and the taker are positions in the show's list of actors.
 pub data Swap {

@@ -149,3 +149,38 @@ test "a job that takes no time can come as another starts or ends, but not in th
   expect who_does([(0, 2), (0, 0), (1, 1), (1, 1), (2, 2)]) == "Sam Sam Jo Jo Sam"
   expect who_does([(0, 2), (0, 2), (1, 1)]) is none
 }
+
+// Two packs cross at once, and the first is swapped again later. A column is a minute.
+const two_crossings = """
+  packs: 2
+  change: 1m
+  cross: 30s
+  left crew: Sam, Jo
+  right crew: Pat, Raj, Tia
+      | Harbor 12m |
+  Ada |=L          |
+  Ben |=R          |
+  Cy  |    R=R     |
+  Dev |    L=L     |
+  Eve |         R=R|
+  """
+
+test "a dresser has their own jobs, and meets whoever has the same pack in the other wing" {
+  rightward = Swap { giver: 0, taker: 2, starts: 120, ends: 210, off_in: :left, on_in: :right }
+  leftward = Swap { ..rightward, giver: 1, taker: 3, off_in: :right, on_in: :left }
+  to_eve = Swap { giver: 2, taker: 4, starts: 420, ends: 480, off_in: :right, on_in: :right }
+  plan = Plan.checked(chart.parse(two_crossings), [
+    Route { first_wearer: 0, swaps: [rightward, to_eve] },
+    Route { first_wearer: 1, swaps: [leftward] },
+  ]) else panic("it's safe")
+
+  expect plan.part_of("Sam", :left) == [(rightward, "Pat")]
+  expect plan.part_of("Jo", :left) == [(leftward, "Raj")]
+  expect plan.part_of("Pat", :right) == [(rightward, "Sam"), (to_eve, "nobody")]
+  expect plan.part_of("Raj", :right) == [(leftward, "Jo")]
+  expect plan.part_of("Tia", :right).is_empty()
+}
+
+fn Plan.part_of(self, name: Str, wing: Wing) -> List<(Swap, Text)> {
+  @jobs_of(Dresser { name, wing }).map(job => (job.swap, @partner(job, wing) else "nobody"))
+}
