@@ -3,6 +3,7 @@ import io
 import ./chart
 import ./planner
 import ./report
+import ./show { Dresser }
 
 // Plans how a cast can share too few body microphones. It reads a chart like this one from CHART,
 // or from standard input:
@@ -26,10 +27,13 @@ import ./report
 // It exits with 1 if a speaking appearance has no microphone, and 2 if it can't read the chart.
 data Options {
   chart: cli.FileOrDash?,
-  packs: Size?,  // plan for N packs, in place of any "packs:" line
+  packs: Size?,    // plan for N packs, in place of any "packs:" line
+  dresser: Text?,  // print one dresser's jobs, in place of the full report
 }
 
-Options is cli.Cli { chart as "CHART", packs as "--packs N" }
+Options is cli.Cli {
+  chart as "CHART", packs as "--packs N", dresser as "--for NAME"
+}
 
 const some_unmiked: u8 = 1
 const bad_input: u8 = 2
@@ -46,8 +50,19 @@ fn main() -> u8 {
     return bad_input
   }
 
+  // Planning can take minutes, so a wrong name is refused before it starts.
+  var dresser: Dresser? = none
+  if options.dresser is some(name) {
+    dresser = chart.find_dresser(show, name)
+    if dresser is none {
+      io.print_error("micswap: {name} is not in the crew")
+      return bad_input
+    }
+  }
+
   outcome = planner.make_plan(show)
-  io.write_stdout(report.write(outcome)) catch e {
+  page = if dresser is some(one) { report.write_for(outcome, one) } else { report.write(outcome) }
+  io.write_stdout(page) catch e {
     return io.report(output_lost, "micswap: the plan wasn't all written: {e}")
   }
 

@@ -654,3 +654,159 @@ test "with four dressers a wing, the musical keeps the plan that it has with any
     musical.utf8_lossy().replace("Jo", "Jo, Sam, Kit, Lou").replace("Pat", "Pat, Raj, Tia, Uma")
   expect_plan(input, 1, musical_plan.utf8_lossy())
 }
+
+const four_dressers = """
+  packs: 2
+  change: 2m
+  cross: 1m
+  left crew: Sam, Mary Jo
+  right crew: Pat, Raj
+
+  Scene | Harbor 12m | Inn 8m |
+  Ada   |==L         |        |
+  Ben   |===L        |        |
+  Cora  |     L======|===L    |
+  Dev   |       R===R|        |
+  Elif  |            |  R===R |
+  """
+
+fn expect_run(arguments: Str, input: Str, expected: CommandResult) {
+  with_tool(() => { expect run_command(arguments, input: input) == expected })
+}
+
+test "a dresser's copy has their jobs, and whom they meet when a pack crosses" with scenarios {
+  stdout = """
+    Jobs for Pat, stage right
+    Start   Done  Scene   Pack  Job                            With     First due on
+     4:00   7:00  Harbor     2  FROM LEFT (off Ben), onto Dev  Mary Jo  Dev at 7:00
+    12:00  14:00  Inn        2  Off Dev, onto Elif                      Elif at 14:00
+
+    """
+
+  expect_run("--for Pat", four_dressers, CommandResult { exit_code: 0, stdout })
+}
+
+test "a copy names its dresser as the crew line does" with scenarios {
+  stdout = """
+    Jobs for Mary Jo, stage left
+    Start  Done  Scene   Pack  Job                           With  First due on
+     4:00  7:00  Harbor     2  Off Ben, CARRY RIGHT for Dev  Pat   Dev at 7:00
+
+    """
+
+  expect_run("--for 'mary  JO'", four_dressers, CommandResult { exit_code: 0, stdout })
+}
+
+test "a dresser with no jobs is told so" with scenarios {
+  stdout = """
+    Jobs for Raj, stage right
+    None.
+
+    """
+
+  expect_run("--for Raj", four_dressers, CommandResult { exit_code: 0, stdout })
+}
+
+test "a copy leaves out the others' jobs, and keeps a blank With column" with scenarios {
+  input = """
+    packs: 2
+    change: 2m
+    cross: 1m
+    left crew: Sam, Jo
+    right crew: Pat
+
+    Scene | Harbor 12m | Inn 8m |
+    Ada   |==L         |        |
+    Ben   |===L        |        |
+    Cora  |     L==L   |        |
+    Dev   |      L=====|===L    |
+    Elif  |           L|====R   |
+    """
+
+  stdout = """
+    Jobs for Sam, stage left
+    Start   Done  Scene   Pack  Job                  With  First due on
+     3:00   5:00  Harbor     1  Off Ada, onto Cora         Cora at 5:00
+     9:00  11:00  Harbor     1  Off Cora, onto Elif        Elif at 11:00
+
+    """
+
+  expect_run("--for Sam", input, CommandResult { exit_code: 0, stdout })
+}
+
+test "--for works with --packs" with scenarios {
+  input = """
+    packs: 1
+    change: 2m
+    cross: 1m
+    left crew: Jo
+    right crew: Pat
+
+    Scene | Harbor 12m | Inn 8m |
+    Ada   |==L         |        |
+    Ben   |===L  ------|-L      |
+    Cora  |          L=|===L    |
+    Dev   |---L  =====L|        |
+    """
+
+  stdout = """
+    Jobs for Jo, stage left
+    Start  Done  Scene   Pack  Job                 With  First due on
+     4:00  6:00  Harbor     2  Off Ben, onto Dev         Dev at 6:00
+     6:00  8:00  Harbor     1  Off Ada, onto Cora        Cora at 10:00
+
+    """
+
+  expect_run("--packs 2 --for Jo", input, CommandResult { exit_code: 0, stdout })
+}
+
+test "a name that isn't in the crew gets no plan, and is shown as it was typed" with scenarios {
+  name = each("Ada", "Kim", "kim  LEE", "none", "")
+  stderr = "micswap: {name} is not in the crew\n"
+  expect_run("--for '{name}'", four_dressers, CommandResult { exit_code: 2, stderr })
+}
+
+test "without crew lines, nobody is in the crew" with scenarios {
+  input = four_dressers.replace("left crew: Sam, Mary Jo\nright crew: Pat, Raj\n", "")
+  stderr = "micswap: Pat is not in the crew\n"
+  expect_run("--for Pat", input, CommandResult { exit_code: 2, stderr })
+}
+
+test "a mistake in the chart is reported ahead of a wrong name" with scenarios {
+  input = four_dressers.replace("|==L", "|==X")
+  stderr = "micswap: line 8: Ada in Harbor: expected =, -, L, R or a space, but found \"X\"\n"
+  expect_run("--for Kim", input, CommandResult { exit_code: 2, stderr })
+}
+
+const sample_with_crew = "left crew: Jo, Sam\nright crew: Pat\n{sample}"
+
+test "every copy begins with who has no microphone, even one with no jobs" with scenarios {
+  warning = """
+    !!!  1 SPEAKING APPEARANCE HAS NO MICROPHONE
+    !!!
+    !!!  Zoë  7:00 to 9:00  enters in Harbor
+    """
+
+  jos_jobs = """
+    Start  Done  Scene   Pack  Job                           With  First due on
+     3:00  4:30  Harbor     1  Off Ada, CARRY RIGHT for Ben  Pat   Ada at 6:00
+    """
+
+  (name, jobs) = each(("Jo", jos_jobs), ("Sam", "None."))
+  stdout = "{warning}\n\nJobs for {name}, stage left\n{jobs}\n"
+  expect_run("--for {name}", sample_with_crew, CommandResult { exit_code: 1, stdout })
+}
+
+test "a copy says when the search was cut short" {
+  plan = planner.make_plan(chart.parse(sample_with_crew)).plan
+  outcome = planner.Outcome { plan, may_cover_more: 1, lost_to_crew: 2 }
+  expect report.write_for(outcome, Dresser { name: "Pat", wing: :right }).contains("""
+    enters in Harbor
+
+    With enough dressers, 2 more could be covered.
+
+    The search was cut short. Another plan might cover up to 1 more.
+
+    Jobs for Pat, stage right
+    """)
+}

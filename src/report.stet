@@ -5,7 +5,7 @@ import ./clock { stopwatch }
 import ./pack_chart
 import ./plan { Plan }
 import ./planner { Outcome }
-import ./show { Wing }
+import ./show { Dresser, Wing }
 import ./swap_list
 
 pub fn write(outcome: Outcome) -> Text {
@@ -16,6 +16,12 @@ pub fn write(outcome: Outcome) -> Text {
   if not plan.routes.is_empty() { sections.push(first_fittings(plan)) }
   for wing in Wing.all { sections.push(swap_list.write(plan, wing)) }
   coverage(outcome) + "\n" + sections.join("\n")
+}
+
+// A copy may be all of the plan that its dresser sees, so it keeps the bad news.
+pub fn write_for(outcome: Outcome, dresser: Dresser) -> Text {
+  jobs = swap_list.write_for(outcome.plan, dresser)
+  if outcome.plan.unmiked().is_empty() { jobs } else { coverage(outcome) + "\n" + jobs }
 }
 
 fn coverage(outcome: Outcome) -> Text {
