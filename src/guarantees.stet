@@ -209,3 +209,26 @@ pub proof fn no_dresser_has_two_jobs_at_once(plan: Plan, wing: Wing, first: Size
     one.swap.ends <= other.swap.starts or other.swap.ends <= one.swap.starts
   }
 }
+
+// A job includes its pack and its times, so those are the same as on the wing's list.
+pub proof fn a_dresser_gets_their_jobs_and_no_others(plan: Plan, dresser: Dresser) {
+  claim every job in plan.jobs(dresser.wing) {
+    if job.dresser == dresser.name { plan.jobs_of(dresser).has(job) }
+  }
+
+  claim every job in plan.jobs_of(dresser) {
+    job.dresser == dresser.name and plan.jobs(dresser.wing).has(job)
+  }
+}
+
+// Nobody is sent to meet a dresser who isn't there for the same pack at the same time.
+pub proof fn a_partner_has_the_other_end_of_the_swap(plan: Plan, job: Job, near: Wing, far: Wing) {
+  require job.pack < plan.routes.size, plan.routes[job.pack].swaps.has(job.swap)
+  require plan.show.crew is not none, job.swap.is_in(near), near != far
+  claim (plan.partner(job, near) is none) == (job.swap.off_in == job.swap.on_in)
+  claim if plan.partner(job, near) is some(name) {
+    any other in plan.jobs(far) {
+      other.dresser == name and other.pack == job.pack and other.swap == job.swap
+    }
+  }
+}

@@ -20,6 +20,8 @@ pub fn write(outcome: Outcome) -> Text {
 
 // A copy may be all of the plan that its dresser sees, so it keeps the bad news.
 pub fn write_for(outcome: Outcome, dresser: Dresser) -> Text {
+  claim result.starts_with(if outcome.plan.mikes_every_line() { "Jobs" } else { "!!!" })
+
   jobs = swap_list.write_for(outcome.plan, dresser)
   if outcome.plan.unmiked().is_empty() { jobs } else { coverage(outcome) + "\n" + jobs }
 }
