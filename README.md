@@ -5,6 +5,7 @@ Plans how a cast can share too few body microphones. It reads a chart of entranc
     stet release -o out/micswap
     out/micswap examples/lighthouse.txt
     out/micswap --packs 4 < examples/lighthouse.txt    # What if we rent one more?
+    out/micswap --for Pat examples/musical.txt         # One dresser's copy
 
 It exits with 0 if every speaking appearance has a microphone, 1 if some don't, 2 for a mistake in the chart or the options, and 3 if the plan couldn't be written.
 
@@ -100,6 +101,21 @@ Without crew lines, the plan uses as many dressers as it likes. To get one that 
 
 With a crew, the search is often cut short on a full show, and says so in the same way. Its number is never too low, but may be well above what's possible. The musical, with 26 actors in 18 scenes, takes about two seconds. A cast of 100 in 50 scenes takes about ten, and 200 in 80 from half a minute to four minutes.
 
+## A copy for each dresser
+
+`--for NAME` prints one dresser's part of the plan, in place of the full report. It works with `--packs`.
+
+```
+Jobs for Pat, stage right
+Start   Done  Scene   Pack  Job                            With     First due on
+ 4:00   7:00  Harbor     2  FROM LEFT (off Ben), onto Dev  Mary Jo  Dev at 7:00
+12:00  14:00  Inn        2  Off Dev, onto Elif                      Elif at 14:00
+```
+
+- The jobs are in the order and words of their wing's list. `With` names the other wing's dresser for a pack that crosses, and is otherwise blank. A dresser with no jobs gets the heading and `None.`
+- If a speaking appearance has no microphone, every copy begins with the full report's `!!!` list and the lines that follow it about dressers and the search, and the exit code is 1.
+- NAME matches as names on the crew lines do, and dressers' names print as they're written there. If NAME isn't a dresser, or the chart has no crew lines, it prints no plan, says `micswap: Kim is not in the crew` and exits with 2. A mistake in the chart is reported first.
+
 ## How far to trust it
 
 **Checked on every run,** before anything is printed. A plan that failed would stop the program.
@@ -113,7 +129,8 @@ With a crew, the search is often cut short on a full show, and says so in the sa
 **Proved.**
 - Any plan that passes that check keeps all of those rules. src/guarantees.stet states them apart from the check, except for the number of packs, which is a claim of `Plan` itself.
 - Given two actors' breaks, the planner finds just the times when a swap would fit, and the check accepts each such swap by itself.
-- The list of appearances with no microphone has every speaking appearance that isn't covered from entrance to exit, and nothing else. The report begins with `!!!` exactly when there is one.
+- The list of appearances with no microphone has every speaking appearance that isn't covered from entrance to exit, and nothing else. The report and each dresser's copy begin with `!!!` exactly when there is one.
+- The jobs picked for a dresser's copy are all those that their wing's list gives them, with the same times and pack, and no others. For a pack that crosses, and only then, a partner is picked, who has that same swap on the other wing's list. Finding the dresser and their wing from NAME is only tested.
 - Rounding a column's time to whole seconds never shortens it.
 - Once a second row of headings has been read, no line changes the size of the cast. That a row with a new name is refused is only tested.
 
@@ -121,5 +138,6 @@ The proofs about a plan start from the chart as it was read. Apart from that `!!
 
 **Only tested.**
 - Reading the chart, printing the plan, and the exit codes. test/audit.py follows printed plans as a crew would, on random shows of many blocks and up to 60 actors. With a crew, its shows have up to 26. It reads the warning, the summary, each mark of the chart by microphone and each column of the swap lists, and follows every pack and actor through the show.
+- The order, wording and layout of a dresser's copy. test/copies.py cuts every dresser's copy out of the full report, on random shows and the musical, and compares it with what `--for` prints.
 - That the planner always ends with a whole plan that passes the check, that a pack goes only to someone who speaks with it, and that each swap starts as early as it can. With a crew, that a job goes to the first dresser who is free, that a plan which already fits is kept, and how many more appearances enough dressers could cover. The audit covers these too.
 - That the plan is the best one, or says how many more appearances might have been covered. Only shows of up to four actors, or six with a crew, are compared with src/model.tests, which tries every plan. The routing of many packs is tested by itself, on random networks. test/musical.py checks the musical's time and coverage with one dresser in each wing, and that it gets the same plan twice.

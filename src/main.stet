@@ -24,7 +24,11 @@ import ./show { Dresser }
 // left crew: Jo, Sam
 // right crew: Pat
 //
-// It exits with 1 if a speaking appearance has no microphone, and 2 if it can't read the chart.
+// Then --for NAME prints a short copy for that dresser: any warning about missing microphones, and
+// their own jobs, with whom they meet when a pack crosses.
+//
+// It exits with 1 if a speaking appearance has no microphone, and 2 if it can't read the chart or
+// NAME isn't in the crew.
 data Options {
   chart: cli.FileOrDash?,
   packs: Size?,    // plan for N packs, in place of any "packs:" line

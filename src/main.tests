@@ -62,6 +62,12 @@ test "the help describes the crew lines" with scenarios {
   })
 }
 
+test "the help describes --for" with scenarios {
+  with_tool(() => {
+    expect run_command("--help").stdout.contains("--for NAME  print one dresser's jobs")
+  })
+}
+
 const lighthouse: [u8] = embed "../examples/lighthouse.txt"
 const readme: [u8] = embed "../README.md"
 
@@ -684,6 +690,7 @@ test "a dresser's copy has their jobs, and whom they meet when a pack crosses" w
     """
 
   expect_run("--for Pat", four_dressers, CommandResult { exit_code: 0, stdout })
+  expect readme.contains("```\n{stdout}```\n")
 }
 
 test "a copy names its dresser as the crew line does" with scenarios {
