@@ -118,26 +118,29 @@ Start   Done  Scene   Pack  Job                            With     First due on
 
 ## How far to trust it
 
+The checks and proofs about a plan start from the chart as it was read, so they can't catch a misread chart. Apart from the opening `!!!`, they stop before the plan is turned into text.
+
 **Checked on every run,** before anything is printed. A plan that failed would stop the program.
 - No microphone is on two actors at once, and no more packs are used than there are.
 - Nobody has two packs, from when one starts to go on until it's all the way off.
 - A swap takes the pack off whoever is wearing it, and both actors are offstage for the whole of it.
-- A pack comes off in the wing where the chart has its giver leave, and goes on where it has the taker enter, if it says. Every swap allows the changing time, and the crossing time too if those wings differ.
+- A pack comes off in the wing where its wearer left, and goes on in the wing where the next will enter, if that's known. Every swap allows the changing time, and the crossing time too if those wings differ.
 - An actor has time to cross between a change and their last exit or next entrance, and between giving up one pack and getting the next in the same break. An entrance whose side isn't known counts as the far side.
-- Every swap is a job in each wing where its pack comes off or goes on. With a crew, every job has a dresser from that wing's line, and none of them has two of its jobs at once. That nobody is on both lines is only tested.
+- Every swap is a job in each wing where its pack comes off or goes on. With a crew, every job has a dresser from that wing, and nobody has two jobs at once on a wing's list.
 
 **Proved.**
-- Any plan that passes that check keeps all of those rules. src/guarantees.stet states them apart from the check, except for the number of packs, which is a claim of `Plan` itself.
-- Given two actors' breaks, the planner finds just the times when a swap would fit, and the check accepts each such swap by itself.
+- Any plan that passes that check keeps all of those rules. The claims are in src/guarantees.stet and src/plan.stet.
+- For one swap between two given breaks offstage, the planner finds every start that leaves both actors enough time, and no other. That takes no account of dressers or other swaps.
 - The list of appearances with no microphone has every speaking appearance that isn't covered from entrance to exit, and nothing else. The report and each dresser's copy begin with `!!!` exactly when there is one.
-- The jobs picked for a dresser's copy are all those that their wing's list gives them, with the same times and pack, and no others. For a pack that crosses, and only then, a partner is picked, who has that same swap on the other wing's list. Finding the dresser and their wing from NAME is only tested.
+- The jobs picked for a dresser's copy are all those that their wing's list gives them, with the same times and pack, and no others.
+- A job has a partner for the `With` column exactly when its pack crosses. That partner has the same swap on the other wing's list.
 - Rounding a column's time to whole seconds never shortens it.
-- Once a second row of headings has been read, no line changes the size of the cast. That a row with a new name is refused is only tested.
-
-The proofs about a plan start from the chart as it was read. Apart from that `!!!`, they stop before the plan is turned into text.
+- No line below the second row of headings changes the size of the cast.
 
 **Only tested.**
-- Reading the chart, printing the plan, and the exit codes. test/audit.py follows printed plans as a crew would, on random shows of many blocks and up to 60 actors. With a crew, its shows have up to 26. It reads the warning, the summary, each mark of the chart by microphone and each column of the swap lists, and follows every pack and actor through the show.
-- The order, wording and layout of a dresser's copy. test/copies.py cuts every dresser's copy out of the full report, on random shows and the musical, and compares it with what `--for` prints.
-- That the planner always ends with a whole plan that passes the check, that a pack goes only to someone who speaks with it, and that each swap starts as early as it can. With a crew, that a job goes to the first dresser who is free, that a plan which already fits is kept, and how many more appearances enough dressers could cover. The audit covers these too.
-- That the plan is the best one, or says how many more appearances might have been covered. Only shows of up to four actors, or six with a crew, are compared with src/model.tests, which tries every plan. The routing of many packs is tested by itself, on random networks. test/musical.py checks the musical's time and coverage with one dresser in each wing, and that it gets the same plan twice.
+- Reading the chart. That includes each scene's length, each bar's times and sides, and who is in the crew. It also includes refusing a later row with a new name, or a dresser who is in both wings.
+- Printing the plan, and the exit codes. test/audit.py reads printed plans, and follows every pack and actor through the show as a crew would. Its random shows have up to 60 actors, or 26 with a crew.
+- That the planner always ends with a plan that passes the check, that a pack goes only to someone who speaks with it, that each swap starts as early as it can, and that a wing's list has no extra or repeated jobs. The audit covers these.
+- With a crew, that a job goes to the first dresser who is free, that a plan which already fits is kept, and how many more appearances enough dressers could cover. The audit covers these too.
+- Finding the dresser and their wing from `--for NAME`, and the order, wording and layout of their copy. test/copies.py compares each copy with the full report, on random shows and the musical.
+- That the plan is the best one, or says how many more appearances might have been covered. Even a plan that covered nobody would pass the check. Only shows of up to four actors, or six with a crew, are compared with src/model.tests, which tries every plan. The routing of many packs is tested by itself, on random networks. test/musical.py checks the musical's time and coverage with one dresser in each wing, and that it gets the same plan twice.
