@@ -48,3 +48,40 @@ These follow README.md and NOTES.md, or are refused with a message, but could hu
 7. **When the search is cut short, the order of the rows matters.** A cast of 38, with four choruses of 8 and two dressers in each wing, had 2 to 4 uncovered on 30 packs as its rows were shuffled. Those plans did say that they were cut short. On 31 packs, those that covered everyone had 47 to 49 swaps, and didn't say so. The musical's counts didn't change.
 8. **A very large show with a crew takes minutes, and prints nothing meanwhile.** 200 actors in 80 scenes, with 70 packs, `change: 5s`, `cross: 4m` and two dressers in each wing, took 221 s and 440 MB. Without the crew it took 13 s.
 9. **Two kinds of name don't match as NOTES.md suggests.** A name with an invisible direction mark (U+200E or U+200F, as in pasted Hebrew) is refused as having a control character. `--for IŞIK` doesn't find the dresser `Işık`.
+
+## 2027-01-08, a second review, at 7a6f4f4
+
+No new bug was found. The code hasn't changed, so the two above are still open. Bug 2 has more forms than the period: `Inn 8m and 30s`, `Inn 8m + 30s`, and `Inn 8m 30s` with a zero-width space after the `m` are each read as 30 seconds.
+
+**Tried**
+- 800 shows of 8 to 30 actors, each built from a known plan that covers everyone with a small crew. In 792 the program covered everyone too, with no more swaps. In the other 8 it missed one or two, and said that just that many more might be covered.
+- 400 shows in which 4 to 14 packs all change hands in one interval, where the best coverage can be calculated. Every plan reached it.
+- 1,000 shows mirrored left to right and run backward in time. No version covered more than another had said was possible.
+- The musical with 360 mixes of packs, crew and timing. More packs or dressers never covered fewer.
+- 60,000 charts, many with a few marks changed or with scenes as short as a second, against a separate reader of bars. Both refused the same ones, and the program always named a line that had a mistake. The 23,000 plans passed test/audit.py's checks, once those allowed for the blank start time below.
+- 600 shows through the debug build, the release build and the version before `--for`, and the 400 without a crew through the version before crews too. The reports were identical.
+- Farces with about 70 entrances for each actor, recitals of 200 and shows of 100 scenes. The slowest took ten seconds.
+- Odd and repeated options, odd file names, closed streams, UTF-16, and wide characters and emoji in headings and names.
+
+### For the owner to decide
+
+These follow README.md and NOTES.md, but could hurt a user. Each was tried, with the three settings above unless it gives others. The first four say that every speaking appearance has a microphone, and exit with 0, for a plan that can't be carried out.
+
+10. **An act's title with its running time becomes an interval.** Here the pack is swapped from 12:00 to 13:00, in "Act Two", though Ben enters as Ada leaves. Without that line, Ben is listed as having no microphone.
+
+        Scene|Harbor 12m  |
+        Ada  |   L=======L|
+        Ben  |            |
+             |Act Two 12m |
+        Scene|Inn 12m     |
+        Ben  |L=======L   |
+
+11. **Headings repeated partway down a later block, as at the top of a new page, are played twice.** With `Ada  | L=======L  |` under one `Scene|Inn 12m     |` and the same bar for Ben under its repeat, the two share a pack, though they speak together.
+12. **Whatever ends a heading is its length.** `Inn 2m # was 10m` and `Inn 2m to 10m` both last ten minutes, so a one-minute swap was put in a gap that's 22 seconds at `2m`. `The 1920s`, with its length forgotten, is a scene called "The" that lasts 32 minutes. Whoever fixes bug 1 may want to treat a heading's remark alike.
+13. **Only a comma divides dressers.** `left crew: Jo & Pat` with `right crew: Pat` is accepted, and Pat is named on a job in each wing at 4:00.
+14. **A dresser's copy doesn't say which plan it's from.** Pat's copies of the musical with `--packs 19` and `--packs 20` have the same heading and different jobs. A copy left over from another run looks like the right one.
+15. **A row that's commented out with no space still takes a pack.** In a scene of 12m, `#Ada |=======L    |` gets the only one, and `Ben  |  L===L     |` is listed as having none. This is the other side of gap 2.
+16. **A wing with no dresser can cost a line even across an interval.** With `right crew: none`, Ada and Ben leave by the left, and Ben speaks from the right 19 minutes later. He gets no pack, though the left's dresser could fit it before he crosses.
+17. **With a crew, even a tiny show can be "cut short".** Seven actors hand over to seven in a 20m interval, in one wing, with one dresser and `change: 3m`. Only six swaps fit, but it says that another plan might cover one more. Of the 400 interval shows, 211 had that line, and none had a better plan.
+
+Two harmless things differ from NOTES.md. It has every unusual line break refused, but a form feed or a second CR at the end of a line is accepted. And it doesn't say that the chart by microphone leaves out a start time that's wider than its scene.
