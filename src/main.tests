@@ -817,3 +817,31 @@ test "a copy says when the search was cut short" {
     Jobs for Pat, stage right
     """)
 }
+
+// The chart gets neither a plan nor a dresser's copy, with any number of packs.
+fn expect_refusal(input: Str, message: Str) {
+  arguments = each("", "--for Pat", "--packs 2")
+  expect_run(arguments, input, CommandResult { exit_code: 2, stderr: "micswap: {message}\n" })
+}
+
+test "a swap isn't given to a remark, to nobody or to two dressers as one" with scenarios {
+  name = each("none # Jo is ill", "0", "nobody", "None.", "Jo & Pat")
+  input = """
+    packs: 1
+    change: 1m
+    cross: 1m
+    left crew: {name}
+    right crew: Pat
+
+    Scene|Harbor 12m  |
+    Ada  |===L        |
+    Ben  |       L===L|
+
+    """
+
+  expect_refusal(
+    input,
+    "line 4: \"{name}\" isn't a dresser's name: write only names, with commas between them, "
+      + `as in "Jo, Sam", or "none" by itself`,
+  )
+}
