@@ -32,7 +32,8 @@
 - A swap's "Scene" is the one that it starts in. "First due on" is whichever of its two actors enters next, or the taker if they enter together.
 - In the chart by microphone, a column that has any part of a swap shows `*`. A swap that takes no time, between two columns, has no mark.
 - Names match from block to block whatever their case, the width of their spaces and any invisible characters. No actor can be called Scene.
-- A dresser's name can't have a comma or a `|` in it. `none` is matched as a name is, and an actor may still be called None.
+- In a dresser's name, a word ends at a space, period, hyphen or apostrophe, so `Jo-and-Pat` is refused. Either curly apostrophe will do, and so will a no-break hyphen, but a dash won't. `none` is matched as a name is, and an actor may still be called None.
+- `isn't a dresser's name` gives way to any other mistake on its line, but not to one further down, or to a missing crew line.
 - A comment is a line whose `#` stands alone, so `#2 Sailor` is an actor.
 - A heading whose name ends in a larger unit than its length has, such as `Harbor 8m 30s` or `Inn 1 hr 5m`, is refused, since that could be one length. `Scene 3h: 5m` and `The 1920s 8m` are fine.
 - A chart is refused at its first mistake. That includes a scene that isn't as wide as its heading, a tab within a line, a line break other than LF or CR LF (even in a comment), and two bars of one actor that overlap once they're rounded to seconds.

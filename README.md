@@ -94,6 +94,7 @@ Without crew lines, the plan uses as many dressers as it likes. To get one that 
     right crew: Pat
 
 - Give both lines or neither, and write `none` for a wing that has nobody. Names match as actors' names do. A chart is refused for an empty name, `none` among names, a dresser named twice or a dresser with an actor's name.
+- A dresser's name begins with a letter, and has only letters of any script with their accents, digits, spaces, periods, hyphens and straight or curly apostrophes. It can't have `none`, `nobody` or `and` as a whole word, in any case. Invisible characters are ignored. So `0`, `Jo & Pat` and `none # Jo is ill` are refused. But whatever looks like a name is taken for one: `TBD` is a dresser, and is given jobs.
 - Every job on a wing's list takes one of that wing's dressers from Start to Done, even if it takes no time. So a pack that crosses takes one from each wing, for the whole swap. A dresser may start a job at the second when their last is done. Fittings before the show need nobody.
 - If the plan without the crew lines fits the crew, that's the plan. Otherwise it's the best one that fits, by the same aims. A swap may wait, move to another break or give way to another, but none could start earlier in its break with the others left alone.
 - Each swap list has a `Who` column. Going down the list, a job goes to the first dresser on that wing's line who is free for all of it.

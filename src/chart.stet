@@ -123,7 +123,41 @@ fn Reader.read_dressers(edit self, text: Str) -> List<Text> {
     names.push(name)
   }
 
+  // The line's other mistakes come first, wherever they are in it.
+  if names.first_where(name => not is_dresser_name(name)) is some(name) {
+    fail Problem.bad_dresser(name)
+  }
+
   names
+}
+
+// Whatever is taken for a name is given jobs, so it mustn't be a remark, nobody or two people.
+fn is_dresser_name(name: Str) -> Bool {
+  key = key_of(name)
+  words = unicode.split_where(key, char => divides_name(char))
+  starts_with_letter(key)
+    and words.all(word => has_only_letters_and_digits(word))
+    and not words.any(word => word is "none" | "nobody" | "and")
+}
+
+fn divides_name(char: Char) -> Bool {
+  char is ' ' | '.' | '-' | '\u{2010}' | '\u{2011}' | '\'' | '‘' | '’'
+}
+
+fn starts_with_letter(text: Str) -> Bool {
+  text.chars.first() is some(char) and unicode.is_letter(char)
+}
+
+// An accent counts as part of the letter before it.
+fn has_only_letters_and_digits(word: Str) -> Bool {
+  var follows_letter = false
+  for char in word.chars {
+    if follows_letter and unicode.category(char) is :nonspacing_mark | :spacing_mark { continue }
+    follows_letter = unicode.is_letter(char)
+    if not follows_letter and not unicode.is_digit(char) { return false }
+  }
+
+  true
 }
 
 // A row of headings begins a block, which carries on from where the last one ended.

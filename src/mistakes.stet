@@ -22,6 +22,7 @@ pub type Problem =
   | repeated_setting(Setting)
   | unnamed_dresser
   | none_among_dressers
+  | bad_dresser(Text)
   | repeated_dresser(Text)
   | dresser_in_cast(Text)
   | unclosed_row
@@ -66,6 +67,8 @@ fn Problem.message(self) -> Text {
     :repeated_setting(setting) => "\"{setting.label}\" was already given"
     :unnamed_dresser => "a dresser's name is missing: put commas between names, or write \"none\""
     :none_among_dressers => "\"none\" means that the wing has nobody, so it has to stand alone"
+    :bad_dresser(name) => "\"{name}\" isn't a dresser's name: "
+      + "write only names, with commas between them, as in \"Jo, Sam\", or \"none\" by itself"
     :repeated_dresser(name) => "{name} is already in the crew"
     :dresser_in_cast(name) => "{name} can't be both an actor and a dresser"
     :unclosed_row => "a row needs a | before and after each scene, and nothing after the last"
