@@ -845,3 +845,23 @@ test "a swap isn't given to a remark, to nobody or to two dressers as one" with 
       + `as in "Jo, Sam", or "none" by itself`,
   )
 }
+
+test "a swap isn't timed by the last of a heading's two lengths" with scenarios {
+  heading = each("Inn 2m # was 10m", "Inn 8 min. 30s", "Inn 8m and 30s")
+  input = """
+    packs: 1
+    change: 1m
+    cross: 1m
+
+    Scene|{heading.pad_end(20)}|
+    Ada  |=====L              |
+    Ben  |            L======L|
+
+    """
+
+  expect_refusal(
+    input,
+    "line 5: \"{heading}\" seems to have two lengths: "
+      + `join them, as in "Inn 6m30s", or put a colon after the name`,
+  )
+}
