@@ -62,7 +62,8 @@ test "a length with a space in it isn't cut down to its last part" {
 
 // None if the heading is refused.
 fn scene_of(heading: Str) -> Scene? {
-  show = parse(settings + "|{heading}|\nAda|{" ".repeat(heading.size)}|") catch _ { return none }
+  blank = " ".repeat(unicode.display_width(heading))
+  show = parse(settings + "|{heading}|\nAda|{blank}|") catch _ { return none }
   show.blocks[0].scenes[0]
 }
 
@@ -88,6 +89,61 @@ test "a scene's name may end in anything that couldn't begin its length" {
   name = each("Act 2", "Scene 3a", "The 1920s", "Sam", "Final hour", "Noah", "Ballroom 3m:")
   expect scene_of("{name} {each("45s", "8m", "1h5m")}")?.name == name
   expect scene_of("The 100m 8m")?.name == "The 100m"
+}
+
+const unit_names: [Str] = [
+  "h", "hr", "hrs", "hour", "hours", "m", "min", "mins", "minute", "minutes", "s",
+]
+
+// None of these begins with a letter or a digit.
+table Remark | typed: Str {
+  period     | "."
+  hash       | " # was"
+  plus       | "+"
+  word       | " and"
+  number     | " 2"
+  colon      | ": then"
+  bracket    | ")"
+  no_break   | "\u{a0}"
+  zero_width | "\u{200b}"
+}
+
+test "a length anywhere in a scene's name needs a colon after the name" (
+  number: u8,
+  gap: [Blank],
+  marks: [Unseen],
+  is_in_capitals: Bool,
+  remarks: [Remark],
+) {
+  unit = each(unit_names)
+  letters = (if is_in_capitals { unit.upper_ascii() } else { unit }).chars.map(char => "{char}")
+  unseen = marks.map(mark => mark.typed).join("")
+  name = each("", "Inn ", "Act 2 (")
+    + "{number}{unseen}"
+    + gap.map(blank => blank.typed).join("")
+    + letters.join(unseen)
+    + remarks.map(remark => remark.typed).join("")
+  (length, seconds) = each(("30s", 30), ("1h5m", 3900))
+
+  expect mistake_in("|{name} {length}|").contains("seems to have two lengths")
+  expect scene_of("{name}:{unseen} {length}")?.ends == seconds
+}
+
+test "a unit that's part of a longer word, or has no digit before it, isn't a length" {
+  unit = each(unit_names)
+  name = each(
+    "Act 1 {unit}2",
+    "Act 1{unit}x",
+    "Act 1 {unit}\u{e9}",
+    "Act 1 {unit}\u{200b}x",
+    "Act 1 x{unit}",
+    "Act 1 {unit}\u{307}",
+    "Act 1'{unit}",
+    "Act 1, {unit}",
+    "Act {unit} 1",
+  )
+
+  expect scene_of("{name} 5m").map(scene => (scene.name, Int(scene.ends))) == (name, 300)
 }
 
 test "text that can't be lined up or printed is refused" {
