@@ -29,6 +29,7 @@ Femi   |                |     L==L   |              |------L           |
 - `packs` is how many microphones there are. `change` is the time to take one off an actor and put it on another. `cross` is the time to get from one wing to the other. With `--packs N`, the `packs:` line may be left out. If it's there, N is used instead, but a malformed or repeated line is still refused.
 - `left crew` and `right crew` are optional, and name [the dressers](#the-crew).
 - A heading is a scene's name and its length, such as `45s`, `8m` or `1h5m30s`, with no space in it. A scene's columns share its time equally, so widen it for finer timing. A bar is rounded outward to whole seconds. An interval is a scene with nobody onstage.
+- If a scene's name has a length anywhere in it, the name has to end with a colon, as in `The 1920s: 8m`. So `Inn 8 min. 30s` and `Inn 2m # was 10m` are refused. In a name, a length is a digit, any spaces, and a unit with no letter or digit straight after it, so `Act 1 S2 5m` is fine. The units are h, hr, hrs, hour, hours, m, min, mins, minute, minutes and s, in any case, and invisible characters are ignored. But a heading's last word is always its length: `The 1920s`, with its length forgotten, lasts 32 minutes.
 - `=` is speaking, `-` is silent, and a space is offstage. A bar with any `=` needs a microphone all the way through.
 - A bar ends with its exit side, `L` or `R`. It may begin with its entrance side, and otherwise the actor enters where they last left. A letter's column counts as onstage.
 - Bars run on across `|`. For a long show, begin another row of headings below, with rows for just the actors who appear in it, in any order.

@@ -192,7 +192,8 @@ fn parse_heading(heading: Str) -> (Str, Seconds) {
   length = clock.parse_length(last_word) else fail Problem.bad_heading(text)
 
   // In "Scene 3h 5m", there's no telling whether the 3h is part of the name.
-  if clock.could_run_on(name, last_word) { fail Problem.split_length(text) }
+  key = key_of(name)
+  if clock.mentions_length(key) and not key.ends_with(":") { fail Problem.two_lengths(text) }
   if length == 0 { fail Problem.bad_heading(text) }
   (name.trim(), length)
 }

@@ -85,10 +85,11 @@ test "a scene gets all the time in its heading, or is refused" (hours: u8, minut
   }
 }
 
-test "a scene's name may end in anything that couldn't begin its length" {
-  name = each("Act 2", "Scene 3a", "The 1920s", "Sam", "Final hour", "Noah", "Ballroom 3m:")
+test "a scene's name may end in a colon, or in anything that isn't a length" {
+  name = each("Act 2", "Scene 3a", "The 1920s:", "Sam", "Final hour", "Noah", "Ballroom 3m:")
   expect scene_of("{name} {each("45s", "8m", "1h5m")}")?.name == name
-  expect scene_of("The 100m 8m")?.name == "The 100m"
+  expect scene_of("The 100m: 8m")?.name == "The 100m:"
+  expect scene_of(each("The 1920s 8m", "The 100m 8m")) is none
 }
 
 const unit_names: [Str] = [

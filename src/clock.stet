@@ -24,17 +24,22 @@ pub fn parse_length(text: Str) -> Seconds? {
   if rest.is_empty() { total } else { none }
 }
 
-// Whether `before` ends in a larger unit than `length` has, as "Inn 8 min" does before "30s".
-pub fn could_run_on(before: Str, length: Str) -> Bool {
-  words = unicode.trim_where(before, char => char.is_space() or char == ',')
-  (number, unit) = unicode.split_suffix_where(words, char => unicode.is_letter(char))
-  if unicode.trim(number).bytes.last() is not some('0'..='9') { return false }
+const unit_words: [Str] = [
+  "h", "hr", "hrs", "hour", "hours", "m", "min", "mins", "minute", "minutes", "s",
+]
 
-  match unit.lower_ascii() {
-    "h" | "hr" | "hrs" | "hour" | "hours" => not length.has('h')
-    "m" | "min" | "mins" | "minute" | "minutes" => not length.has('h') and not length.has('m')
-    else => false
+// Looks for anything like "8m" or "8 min", in text that has only lower case and plain spaces.
+pub fn mentions_length(text: Str) -> Bool {
+  for (at, char) in unicode.char_indices(text) {
+    if not unicode.is_digit(char) { continue }
+
+    after_digit = text[at + char.utf8_size()..].trim_start()
+    (word, rest) = unicode.split_prefix_where(after_digit, next => unicode.is_letter(next))
+    runs_on = rest.chars.first() is some(next) and unicode.is_digit(next)
+    if unit_words.has(word) and not runs_on { return true }
   }
+
+  false
 }
 
 // Writes a time as a stopwatch shows it: 4:05, or 1:04:05 after the first hour.

@@ -27,7 +27,7 @@ pub type Problem =
   | dresser_in_cast(Text)
   | unclosed_row
   | bad_heading(Text)
-  | split_length(Text)
+  | two_lengths(Text)
   | show_too_long
   | actor_before_headings
   | not_in_cast(Text)
@@ -74,7 +74,7 @@ fn Problem.message(self) -> Text {
     :unclosed_row => "a row needs a | before and after each scene, and nothing after the last"
     :bad_heading(heading) =>
       "\"{heading}\" should be a scene's name and length, as in \"Inn 6m30s\""
-    :split_length(heading) =>
+    :two_lengths(heading) =>
       "\"{heading}\" seems to have two lengths: join them, as in \"Inn 6m30s\", "
         + "or put a colon after the name"
     :show_too_long => "the scenes add up to more time than can be counted"
