@@ -865,3 +865,24 @@ test "a swap isn't timed by the last of a heading's two lengths" with scenarios 
       + `join them, as in "Inn 6m30s", or put a colon after the name`,
   )
 }
+
+test "two who speak together don't share a pack because their headings are repeated"
+    with scenarios {
+  input = """
+    packs: 1
+    change: 1m
+    cross: 1m
+
+    Scene|Harbor 12m  |
+    Ada  |            |
+    Ben  |            |
+    Scene|Inn 12m     |
+    Ada  | L=======L  |
+
+    Scene|Inn 12m     |
+    Ben  | L=======L  |
+
+    """
+
+  expect_refusal(input, "line 11: these headings repeat line 8: remove them, or rename a scene")
+}
