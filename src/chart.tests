@@ -470,3 +470,49 @@ test "a bad name is reported only if its line has no other mistake" {
 
   expect mistake_in("|A 4m|\n#2 Sailor|=L  |\nleft crew: {names}") == "line 6: {message}"
 }
+
+// There are few of these, so that rows of them are often alike.
+type DrawnScene { is_inn: Bool, is_long: Bool }
+type DrawnHeadings = List<DrawnScene> where 1 <= it.size <= 3
+type Typist = plain | loud | roomy
+
+fn DrawnScene.heading(self, typist: Typist) -> Text {
+  place = if @is_inn { "Inn" } else { "Mill" }
+  minutes = if @is_long { 2 } else { 1 }
+  match typist {
+    :plain => "Zoë's {place} {minutes}m"
+    :loud => "ZOE\u{308}'S {place.upper_ascii()} {minutes * 60}s"
+    :roomy => "  Zo\u{200b}ë's\u{a0} {place}   0h{minutes}m0s   "
+  }
+}
+
+test "no row of headings is played twice, and every other is played" (
+  first: (DrawnHeadings, Typist),
+  later: List<(DrawnHeadings, Typist)>,
+) {
+  rows = [first] + later
+  var text = ""
+  for (scenes, typist) in rows {
+    headings = scenes.map(scene => scene.heading(typist))
+    cells = headings.map(heading => " ".repeat(unicode.display_width(heading)))
+    text.add("{if typist == :loud { "SCENE" } else { "" }}|{headings.join("|")}|\n")
+    text.add("Ada|{cells.join("|")}|\n")
+  }
+
+  for at, (scenes, _) in rows {
+    if rows[..at].find_where(((above, _)) => above == scenes) is some(earlier) {
+      expect mistake_in(text)
+        .starts_with("line {4 + 2 * at}: these headings repeat line {4 + 2 * earlier}:")
+      return
+    }
+  }
+
+  expect parse(settings + text).blocks.map(block => block.scenes.size)
+    == rows.map(((scenes, _)) => scenes.size)
+}
+
+test "a scene may recur within a row, or in rows that differ in some other way" {
+  row = each("|B 4m|A 4m|", "|A 4m|A 4m|", "|A 4m|B 5m|", "|A 4m|C 4m|")
+  show = parse(settings + "|A 4m|B 4m|\nAda|    |    |\n{row}\nAda|    |    |\n|A 4m|\nAda|    |")
+  expect show.blocks.size == 3
+}
