@@ -13,10 +13,14 @@ type Reader {
   crews: Map<Setting, List<Text>> = Map(),
   dresser_keys: Set<Text> = Set(),
   blocks: List<Block> = [],
-  rows: Map<Text, bars.Row> = Map(),  // by the key of the actor's name
+  heading_lines: Map<List<SceneKey>, Int> = Map(),  // where each block begins
+  rows: Map<Text, bars.Row> = Map(),                // by the key of the actor's name
   keys_in_block: Set<Text> = Set(),
   keys_in_block_before: Set<Text> = Set(),
 }
+
+// What makes two headings the same, however they're typed.
+type SceneKey { name: Text, length: Seconds }
 
 // If `packs` is given, it takes the place of the chart's own number, which may then be left out.
 pub fn parse(chart: [u8], packs: Size? = none) -> Show {
@@ -62,7 +66,7 @@ fn Reader.read_line(edit self, number: Int, bytes: [u8]) {
   (name, some(rest)) = line.cut('|') else return @read_setting(line)
   inside = rest.strip_suffix("|") else fail Problem.unclosed_row
   cells = inside.split('|').list()
-  if key_of(name) is "" | "scene" { return @read_headings(cells) }
+  if key_of(name) is "" | "scene" { return @read_headings(number, cells) }
   @read_actor(number, unicode.trim(name), cells)
 }
 
@@ -161,7 +165,7 @@ fn has_only_letters_and_digits(word: Str) -> Bool {
 }
 
 // A row of headings begins a block, which carries on from where the last one ended.
-fn Reader.read_headings(edit self, headings: [Str]) {
+fn Reader.read_headings(edit self, line: Int, headings: [Str]) {
   // A bar can't run on through a block that left its actor out.
   for key in @keys_in_block_before {
     if not @keys_in_block.has(key) { @rows[key].cut_off() }
@@ -181,6 +185,12 @@ fn Reader.read_headings(edit self, headings: [Str]) {
     starts = ends
     first_column += width
   }
+
+  // Headings that are repeated at the top of a new page would be played twice.
+  keys =
+    scenes.map(scene => SceneKey { name: key_of(scene.name), length: scene.ends - scene.starts })
+  if @heading_lines.get(keys) is some(earlier) { fail Problem.repeated_headings(earlier) }
+  @heading_lines[keys] = line
 
   @blocks.push(Block { scenes })
   @keys_in_block_before = replace(edit @keys_in_block, Set())

@@ -286,10 +286,10 @@ test "the first block's rows are the cast" (first: List<DrawnRow>, later: List<L
   blocks.insert(0, cast)
 
   var strangers = List<Text>()
-  for rows in blocks {
-    text.add("|A 4m|\n")
+  for at, rows in blocks {
+    text.add("|{"Act {at} 4m".pad_end(12)}|\n")
     for row in rows {
-      text.add("{row.label()}|{if row.is_blank { "    " } else { "=L  " }}|\n")
+      text.add("{row.label()}|{(if row.is_blank { "" } else { "=L" }).pad_end(12)}|\n")
       if not cast.any(member => member.name == row.name) {
         strangers.push("line {(settings + text).count("\n")}: {row.label()}")
       }
@@ -313,23 +313,23 @@ test "a bar with no exit is reported before a mistake further down" {
     == "line 5: Ada in A: a bar has to end with L or R, for the exit side"
 }
 
-// Each is wrong whatever follows it, as the rest of an actor's row under "|A 4m|".
+// Each is wrong whatever follows it, as the rest of an actor's row under "|B 4m|".
 const bad_rows: [Str] = [
   "|==  |", "|=x  |", "|=L|", "|LR  |", "|=L=R|", "|=L  ", "|=L  |    |", "\t|=L  |", "h|    |",
 ]
 
 test "of any two bad rows, the upper one is reported" {
   (upper, lower) = each(("Ada", "Ben"), ("Ben", "Ada"))
-  between = each("", "|A 4m|", "|A|", "packs: 1")
+  between = each("", "|C 4m|", "|A 4m|", "|A|", "packs: 1")
   rows = "{upper}{each(bad_rows)}\n{between}\n{lower}{each(bad_rows)}"
-  expect mistake_in("|A 4m|\nAda|    |\nBen|    |\n|A 4m|\n{rows}").starts_with("line 8: ")
+  expect mistake_in("|A 4m|\nAda|    |\nBen|    |\n|B 4m|\n{rows}").starts_with("line 8: ")
 }
 
 test "a bar at the edge of its block is reported once nothing can carry it on" {
   (upper, lower) = each(("Ada", "Ben"), ("Ben", "Ada"))
-  below = each("", "|A 4m|", "|A 4m|\n|A|", "|A 4m|\n|A 4m|\n{lower}{each(bad_rows)}")
+  below = each("", "|C 4m|", "|C 4m|\n|A|", "|C 4m|\n|D 4m|\n{lower}{each(bad_rows)}")
   rows = "{upper}|  ==|\n{lower}|{each("  ==", "==  ")}|\n{below}"
-  expect mistake_in("|A 4m|\nAda|    |\nBen|    |\n|A 4m|\n{rows}").starts_with("line 8: ")
+  expect mistake_in("|A 4m|\nAda|    |\nBen|    |\n|B 4m|\n{rows}").starts_with("line 8: ")
 }
 
 test "if a bar runs on under a misspelled name, the name is the mistake" {

@@ -28,6 +28,7 @@ pub type Problem =
   | unclosed_row
   | bad_heading(Text)
   | two_lengths(Text)
+  | repeated_headings(earlier_line: Int)
   | show_too_long
   | actor_before_headings
   | not_in_cast(Text)
@@ -77,6 +78,8 @@ fn Problem.message(self) -> Text {
     :two_lengths(heading) =>
       "\"{heading}\" seems to have two lengths: join them, as in \"Inn 6m30s\", "
         + "or put a colon after the name"
+    :repeated_headings(earlier) =>
+      "these headings repeat line {earlier}: remove them, or rename a scene"
     :show_too_long => "the scenes add up to more time than can be counted"
     :actor_before_headings => "scene headings come first, in a row that begins with \"Scene |\""
     :not_in_cast(name) => "{name} has no row under the first headings: "
