@@ -886,3 +886,26 @@ test "two who speak together don't share a pack because their headings are repea
 
   expect_refusal(input, "line 11: these headings repeat line 8: remove them, or rename a scene")
 }
+
+test "a pack isn't swapped during an act's title" with scenarios {
+  input = """
+    packs: 1
+    change: 1m
+    cross: 1m
+
+    Scene|Harbor 12m  |
+    Ada  |   L=======L|
+    Ben  |            |
+
+         |Act Two 12m |
+    Scene|Inn 12m     |
+    Ben  |L=======L   |
+
+    """
+
+  expect_refusal(
+    input,
+    "line 9: these headings have no rows: remove them if they're a title, "
+      + "but an interval by itself needs an actor's row, even a blank one",
+  )
+}
