@@ -516,3 +516,42 @@ test "a scene may recur within a row, or in rows that differ in some other way" 
   show = parse(settings + "|A 4m|B 4m|\nAda|    |    |\n{row}\nAda|    |    |\n|A 4m|\nAda|    |")
   expect show.blocks.size == 3
 }
+
+type Filler = empty | comment | left_out_row
+type LaterBlock { fillers: List<Filler>, row: RowKind? }
+type RowKind = blank | onstage
+
+table filler_text(filler: Filler) -> Str {
+  :empty        => "\n"
+  :comment      => "# Act Two\n"
+  :left_out_row => "## Ada|=L          |\n"
+}
+
+test "later headings add time to the show only if they have a row" (blocks: List<LaterBlock>) {
+  var text = "|A 4m|\nAda|    |\n", bare_lines = List<Int>()
+  for at, block in blocks {
+    text.add("|{"Act {at} 4m".pad_end(12)}|\n")
+    if block.row is none { bare_lines.push((settings + text).count("\n")) }
+    for filler in block.fillers { text.add(filler_text(filler)) }
+    if block.row is some(row) {
+      text.add("Ada|{(if row == :blank { "" } else { "=L" }).pad_end(12)}|\n")
+    }
+  }
+
+  if bare_lines.first() is some(line) {
+    expect mistake_in(text).starts_with("line {line}: these headings have no rows")
+  } else {
+    expect parse(settings + text).blocks.last()?.scenes[0].ends == 240 * (1 + blocks.size)
+  }
+}
+
+test "headings with no rows are reported ahead of a mistake that's further down, or on no line" {
+  below = each("", "left crew: Jo", "|C|", "|A 4m|", "|B 4m|", "|C 4m|\nAdah|=L  |")
+  expect mistake_in("|A 4m|\n{each("Ada|=L  |", "")}\n|B 4m|\n{below}")
+    .starts_with("line 6: these headings have no rows")
+}
+
+test "headings aren't blamed for a row that can't be read" {
+  row = each("Adah|=L  |", "Ada|=L  ", "Ada\t|=L  |", "Ada =L")
+  expect mistake_in("|A 4m|\nAda|=L  |\n|B 4m|\n{row}").starts_with("line 7: ")
+}
