@@ -39,3 +39,4 @@
 - In looking for repeated headings, `90s` and `1m30s` are the same length, and a colon is part of a scene's name.
 - A chart is refused at its first mistake. That includes a scene that isn't as wide as its heading, a tab within a line, a line break other than LF or CR LF (even in a comment), and two bars of one actor that overlap once they're rounded to seconds.
 - A bar that reaches the end of its row has lost its exit only once its actor's next row, a whole block or the end of the chart has failed to carry it on. A mistake that's met before then comes first. So if a bar runs on under a misspelled name, the name is reported.
+- Likewise, headings have no rows only once the next headings or the end of the chart is reached. If a bar runs on into such headings, the bar is reported, since it's higher up.

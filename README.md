@@ -34,6 +34,7 @@ Femi   |                |     L==L   |              |------L           |
 - A bar ends with its exit side, `L` or `R`. It may begin with its entrance side, and otherwise the actor enters where they last left. A letter's column counts as onstage.
 - Bars run on across `|`. For a long show, begin another row of headings below, with rows for just the actors who appear in it, in any order.
 - A row of headings is refused if it has the same names and lengths, in the same order, as any earlier row, so don't repeat one at the top of a new page. Names match as actors' do, and widths don't matter. A scene may still recur within a row, or in rows that otherwise differ, so a repeat with any such difference is played again.
+- Every row of headings after the first needs an actor's row beneath it, so that an act's title isn't taken for an interval. Give an interval by itself a blank row. A title that has a row beneath it is a scene like any other.
 - The rows under the first headings are the cast, so give an actor who first appears later a blank row there. A later row with any other name is refused, even a blank one, which catches a misspelling. But there's no guessing at similar names: two spellings that both have a row under the first headings are two actors.
 - An actor whose rows are all blank is allowed, and is nowhere in the plan.
 

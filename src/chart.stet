@@ -166,10 +166,7 @@ fn has_only_letters_and_digits(word: Str) -> Bool {
 
 // A row of headings begins a block, which carries on from where the last one ended.
 fn Reader.read_headings(edit self, line: Int, headings: [Str]) {
-  // A bar can't run on through a block that left its actor out.
-  for key in @keys_in_block_before {
-    if not @keys_in_block.has(key) { @rows[key].cut_off() }
-  }
+  @end_block()
 
   var scenes = List<Scene>(), starts: Seconds = 0, first_column: Size = 0
   if @blocks.last() is some(block) and block.scenes.last() is some(previous) {
@@ -194,6 +191,19 @@ fn Reader.read_headings(edit self, line: Int, headings: [Str]) {
 
   @blocks.push(Block { scenes })
   @keys_in_block_before = replace(edit @keys_in_block, Set())
+}
+
+fn Reader.end_block(edit self) {
+  // A bar can't run on through a block that left its actor out.
+  for key in @keys_in_block_before {
+    if not @keys_in_block.has(key) { @rows[key].cut_off() }
+  }
+
+  // With no row beneath it, an act's title can't be told from an interval.
+  if @blocks.size > 1 and @keys_in_block.is_empty() {
+    line = @heading_lines.values().last() else panic("every block has a line")
+    fail Mistake.at_line(line, :headings_without_rows)
+  }
 }
 
 fn parse_heading(heading: Str) -> (Str, Seconds) {
@@ -239,6 +249,8 @@ fn Reader.crew(self) -> Crew? {
 }
 
 fn Reader.finish(edit self) -> Show {
+  @end_block()
+
   packs = @given_packs else @setting(:packs)
   timing = Timing { change: @setting(:change), cross: @setting(:cross) }
   crew = @crew()

@@ -247,7 +247,7 @@ test "names that read the same are one actor" (first: Blank, more: [Blank], mark
 }
 
 test "a row of headings is known in the same way as a name" {
-  show = parse(settings + "|A 4m|\nAda|=L  |\n\u{feff}{each("", "SCENE ")}|B 4m|")
+  show = parse(settings + "|A 4m|\nAda|=L  |\n\u{feff}{each("", "SCENE ")}|B 4m|\nAda|    |")
   expect show.blocks.size == 2
 }
 
@@ -285,19 +285,24 @@ test "the first block's rows are the cast" (first: List<DrawnRow>, later: List<L
   var blocks = later.map(rows => without_repeats(rows)), text = ""
   blocks.insert(0, cast)
 
-  var strangers = List<Text>()
+  var mistakes = List<Text>()
   for at, rows in blocks {
     text.add("|{"Act {at} 4m".pad_end(12)}|\n")
+    if at > 0 and rows.is_empty() {
+      mistakes.push("line {(settings + text).count("\n")}: these headings have no rows")
+    }
+
     for row in rows {
       text.add("{row.label()}|{(if row.is_blank { "" } else { "=L" }).pad_end(12)}|\n")
       if not cast.any(member => member.name == row.name) {
-        strangers.push("line {(settings + text).count("\n")}: {row.label()}")
+        line = (settings + text).count("\n")
+        mistakes.push("line {line}: {row.label()} has no row under the first headings")
       }
     }
   }
 
-  if strangers.first() is some(stranger) {
-    expect mistake_in(text).starts_with("{stranger} has no row under the first headings")
+  if mistakes.first() is some(mistake) {
+    expect mistake_in(text).starts_with(mistake)
   } else if cast.is_empty() {
     expect parse(settings + text) fails :no_actors
   } else {

@@ -29,6 +29,7 @@ pub type Problem =
   | bad_heading(Text)
   | two_lengths(Text)
   | repeated_headings(earlier_line: Int)
+  | headings_without_rows
   | show_too_long
   | actor_before_headings
   | not_in_cast(Text)
@@ -80,6 +81,8 @@ fn Problem.message(self) -> Text {
         + "or put a colon after the name"
     :repeated_headings(earlier) =>
       "these headings repeat line {earlier}: remove them, or rename a scene"
+    :headings_without_rows => "these headings have no rows: remove them if they're a title, "
+      + "but an interval by itself needs an actor's row, even a blank one"
     :show_too_long => "the scenes add up to more time than can be counted"
     :actor_before_headings => "scene headings come first, in a row that begins with \"Scene |\""
     :not_in_cast(name) => "{name} has no row under the first headings: "
