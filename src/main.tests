@@ -909,3 +909,19 @@ test "a pack isn't swapped during an act's title" with scenarios {
       + "but an interval by itself needs an actor's row, even a blank one",
   )
 }
+
+test "a row that begins with # is neither dropped nor given a pack on a guess" with scenarios {
+  input = """
+    packs: 1
+    change: 1m
+    cross: 1m
+
+    Scene      |Harbor 12m  |
+    Ada        |===L        |
+    Ben        |       L===L|
+    {each("# 2 Sailor", "#Cora").pad_end(11)}|  L======L  |
+
+    """
+
+  expect_refusal(input, "line 8: write ## to leave this row out, or drop the # to keep it")
+}
