@@ -560,3 +560,48 @@ test "headings aren't blamed for a row that can't be read" {
   row = each("Adah|=L  |", "Ada|=L  ", "Ada\t|=L  |", "Ada =L")
   expect mistake_in("|A 4m|\nAda|=L  |\n|B 4m|\n{row}").starts_with("line 7: ")
 }
+
+table AfterHash | typed: Str {
+  nothing       | ""
+  name          | "Ada"
+  spaced_name   | " Ada"
+  number        | "2 Sailor"
+  wide_number   | "\u{ff12} Sailor"
+  spaced_number | " 2 Sailor"
+  second_hash   | " # Ada"
+  mark          | "!Ada"
+  headings      | "Scene"
+}
+
+test "a row that begins with # is left out only by ##, and kept only by a digit" (
+  before: [Blank],
+  after: [Blank],
+) {
+  hashes = each("#", "##", "###")
+  rest = each(AfterHash.all)
+  row = before.map(blank => blank.typed).join("") + "{hashes}{rest.typed}|=L  |"
+  lines = "|A 4m|\nEve|=L  |\n{row}{after.map(blank => blank.typed).join("")}{each("", "\r")}\n"
+  if hashes != "#" {
+    expect parse(settings + lines) == parse(settings + "|A 4m|\nEve|=L  |")
+  } else if rest is not :number | :wide_number {
+    expect mistake_in(lines).starts_with("line 6: write ## to leave this row out")
+  } else if after.all(blank => blank == :space) {
+    expect parse(settings + lines).actors.map(actor => actor.name) == ["Eve", "#{rest.typed}"]
+  } else {
+    expect parse(settings + lines) fails :at_line(6, :unclosed_row)
+  }
+}
+
+test "a row that begins with # needn't be readable to be left out, or refused" {
+  rest = each(concat(["Ada\t|=x|"]), concat([" Zo", [0xeb], "|=L  |\t"]), concat([" |"]))
+  above = settings + "|A 4m|\nEve|=L  |\n"
+  expect parse(concat([above, "\t##", rest])) == parse(above)
+  expect parse(concat([above, "\t#", rest])) fails :at_line(6, _)
+}
+
+test "on a line that doesn't end with |, a comment's # stands alone" {
+  expect mistake_in("|A 4m|\nEve|=L  |\n{each("#", "# Cy is cut | for now", "## Cy|=L")}")
+    == "nothing"
+  expect parse(each("#note", "##note")) fails :at_line(1, :unknown_line)
+  expect parse(each("#Cy|=L", "##Cy|=L")) fails :at_line(1, :unclosed_row)
+}
