@@ -34,8 +34,8 @@
 - Names match from block to block whatever their case, the width of their spaces and any invisible characters. No actor can be called Scene.
 - In a dresser's name, a word ends at a space, period, hyphen or apostrophe, so `Jo-and-Pat` is refused. Either curly apostrophe will do, and so will a no-break hyphen, but a dash won't. `none` is matched as a name is, and an actor may still be called None.
 - `isn't a dresser's name` gives way to any other mistake on its line, but not to one further down, or to a missing crew line.
-- A comment is a line whose `#` stands alone, so `#2 Sailor` is an actor.
-- A digit of any script counts in a dresser's name, and in a length within a scene's name. A heading's own length takes only 0 to 9.
+- A line that doesn't end with `|` is a comment if its first word is all `#`s, so `#note` is refused.
+- A digit of any script counts in a dresser's name, in a length within a scene's name, and after a row's `#`. A heading's own length takes only 0 to 9.
 - In looking for repeated headings, `90s` and `1m30s` are the same length, and a colon is part of a scene's name.
 - A chart is refused at its first mistake. That includes a scene that isn't as wide as its heading, a tab within a line, a line break other than LF or CR LF (even in a comment), and two bars of one actor that overlap once they're rounded to seconds.
 - A bar that reaches the end of its row has lost its exit only once its actor's next row, a whole block or the end of the chart has failed to carry it on. A mistake that's met before then comes first. So if a bar runs on under a misspelled name, the name is reported.

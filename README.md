@@ -37,6 +37,7 @@ Femi   |                |     L==L   |              |------L           |
 - Every row of headings after the first needs an actor's row beneath it, so that an act's title isn't taken for an interval. Give an interval by itself a blank row. A title that has a row beneath it is a scene like any other.
 - The rows under the first headings are the cast, so give an actor who first appears later a blank row there. A later row with any other name is refused, even a blank one, which catches a misspelling. But there's no guessing at similar names: two spellings that both have a row under the first headings are two actors.
 - An actor whose rows are all blank is allowed, and is nowhere in the plan.
+- To leave a row out, begin it with `##`. A digit straight after one `#` makes it an actor's row, as in `#2 Sailor`. Any other line that begins with `#` and ends with `|`, ignoring spaces around it, is refused. A line that doesn't end with `|` is a comment if it begins with `#` or `##` and a space, even if it's a row that has lost its last `|`.
 
 ## The plan
 

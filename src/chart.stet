@@ -55,9 +55,7 @@ fn Reader.read_line(edit self, number: Int, bytes: [u8]) {
   // An editor would show two lines here, and the second mustn't be skipped as part of a comment.
   if bytes.trim().utf8_lossy().chars.any(char => is_line_break(char)) { fail Problem.line_break }
 
-  // A comment's # stands alone, so that "#2 Sailor" isn't dropped from the cast unnoticed.
-  first_word = bytes.words().first() else return
-  if first_word.all(byte => byte == '#') { return }
+  if is_left_out(bytes) { return }
 
   line = bytes.trim_end().utf8() else fail Problem.not_utf8
   if line.has('\t') { fail Problem.tab }
@@ -68,6 +66,21 @@ fn Reader.read_line(edit self, number: Int, bytes: [u8]) {
   cells = inside.split('|').list()
   if key_of(name) is "" | "scene" { return @read_headings(number, cells) }
   @read_actor(number, unicode.trim(name), cells)
+}
+
+// Whether a line is blank or a comment. It fails for a row that could be a comment or an actor.
+fn is_left_out(bytes: [u8]) -> Bool {
+  text = bytes.utf8_lossy()
+  line = unicode.trim(text)
+  if line.ends_with("|") and line.strip_prefix("#") is some(rest) {
+    if rest.starts_with("#") { return true }
+    if rest.chars.first() is some(char) and unicode.is_digit(char) { return false }
+    fail Problem.doubtful_row
+  }
+
+  // Any other comment's # stands alone.
+  first_word = bytes.words().first() else return true
+  first_word.all(byte => byte == '#')
 }
 
 fn is_line_break(char: Char) -> Bool {

@@ -212,8 +212,8 @@ test "mistakes in actors' rows" {
   expect parse(settings + "|A 4m|") fails :no_actors
 }
 
-test "a name that begins with # isn't a comment" {
-  show = parse(settings + "|A 4m|\n# Ada|=L  |\n#2 Sailor|=L  |\n####")
+test "a name that begins with # and a digit isn't a comment" {
+  show = parse(settings + "|A 4m|\n## Ada|=L  |\n#2 Sailor|=L  |\n####")
   expect show.actors.map(actor => actor.name) == ["#2 Sailor"]
 }
 
@@ -259,7 +259,7 @@ test "an actor's row doesn't vanish into the comment above it" {
 const line_ends: [Str] = ["\n", "\r\n", "\r", "\u{b}", "\u{c}", "\u{85}", "\u{2028}", "\u{2029}"]
 
 test "however a line ends, the next row is read or the chart is refused" {
-  above = each("", "#", "# A\tnote", "## A note", "# Cy|=L  |", "Ada|=L  |")
+  above = each("", "#", "# A\tnote", "## A note", "## Cy|=L  |", "##Cy|=L  |", "Ada|=L  |")
   end = each(line_ends)
   found = parse("{settings}|A 4m|\nEve|=L  |\n{above}{end}Ben|=L  |") catch _ {
     expect not end.has('\n')
@@ -596,7 +596,7 @@ test "a row that begins with # needn't be readable to be left out, or refused" {
   rest = each(concat(["Ada\t|=x|"]), concat([" Zo", [0xeb], "|=L  |\t"]), concat([" |"]))
   above = settings + "|A 4m|\nEve|=L  |\n"
   expect parse(concat([above, "\t##", rest])) == parse(above)
-  expect parse(concat([above, "\t#", rest])) fails :at_line(6, _)
+  expect parse(concat([above, "\t#", rest])) fails :at_line(6, :doubtful_row)
 }
 
 test "on a line that doesn't end with |, a comment's # stands alone" {

@@ -25,6 +25,7 @@ pub type Problem =
   | bad_dresser(Text)
   | repeated_dresser(Text)
   | dresser_in_cast(Text)
+  | doubtful_row
   | unclosed_row
   | bad_heading(Text)
   | two_lengths(Text)
@@ -73,6 +74,7 @@ fn Problem.message(self) -> Text {
       + "write only names, with commas between them, as in \"Jo, Sam\", or \"none\" by itself"
     :repeated_dresser(name) => "{name} is already in the crew"
     :dresser_in_cast(name) => "{name} can't be both an actor and a dresser"
+    :doubtful_row => "write ## to leave this row out, or drop the # to keep it"
     :unclosed_row => "a row needs a | before and after each scene, and nothing after the last"
     :bad_heading(heading) =>
       "\"{heading}\" should be a scene's name and length, as in \"Inn 6m30s\""
