@@ -925,3 +925,62 @@ test "a row that begins with # is neither dropped nor given a pack on a guess" w
 
   expect_refusal(input, "line 8: write ## to leave this row out, or drop the # to keep it")
 }
+
+test "a chart that comes close to being misread in five ways still gets its plan" with scenarios {
+  input = """
+    packs: 1
+    change: 1m
+    cross: 1m
+    left crew: Zoë O’Neil-Day Jr., Andy 2
+    right crew: none
+
+    # Cora is cut | for now
+    Scene     |The 1920s: 14m|Act 1 S2 6m |
+    Ada       |===L          |            |
+    ##Cora    |  L=======L   |            |
+    #2 Sailor |       L===L  |            |
+
+    Scene     |Interval 15m|
+    Ada       |            |
+
+    Scene     |Act 1 S2 6m |
+    Ada       |  L======L  |
+
+    """
+
+  stdout = """
+    Every speaking appearance has a microphone.
+
+    1 of 1 pack in use, with 2 swaps. A change takes 1:00 and a crossing 1:00.
+
+    CHART BY MICROPHONE
+    = speaking   - silent   . worn offstage   * swap   ! speaking with no microphone
+
+                       |The 1920s: 14m|Act 1 S2 6m |
+                       |0:00          |14:00       |
+    Pack 1  Ada        |===L*       *.|............|
+            #2 Sailor  |    *..L===L* |            |
+
+                 |Interval 15m|
+                 |20:00       |
+    Pack 1  Ada  |............|
+
+                 |Act 1 S2 6m |
+                 |35:00       |
+    Pack 1  Ada  |..L======L..|
+
+    BEFORE THE SHOW
+    Pack 1 onto Ada
+
+    STAGE LEFT SWAPS
+    Start   Done  Scene       Pack  Who                 Job                      First due on
+     4:00   5:00  The 1920s:     1  Zoë O’Neil-Day Jr.  Off Ada, onto #2 Sailor  #2 Sailor at 7:00
+    12:00  13:00  The 1920s:     1  Zoë O’Neil-Day Jr.  Off #2 Sailor, onto Ada  Ada at 36:00
+
+    STAGE RIGHT SWAPS
+    None.
+
+    """
+
+  expect_plan(input, 0, stdout)
+}
