@@ -37,7 +37,7 @@ Femi   |                |     L==L   |              |------L           |
 - Every row of headings after the first needs an actor's row beneath it, so that an act's title isn't taken for an interval. Give an interval by itself a blank row. A title that has a row beneath it is a scene like any other.
 - The rows under the first headings are the cast, so give an actor who first appears later a blank row there. A later row with any other name is refused, even a blank one, which catches a misspelling. But there's no guessing at similar names: two spellings that both have a row under the first headings are two actors.
 - An actor whose rows are all blank is allowed, and is nowhere in the plan.
-- To leave a row out, begin it with `##`. A digit straight after one `#` makes it an actor's row, as in `#2 Sailor`. Any other line that begins with `#` and ends with `|`, ignoring spaces around it, is refused. A line that doesn't end with `|` is a comment if it begins with `#` or `##` and a space, even if it's a row that has lost its last `|`.
+- To leave a row out, begin it with `##`. A digit straight after one `#` makes it an actor's row, as in `#2 Sailor`. Any other line that begins with `#` and ends with `|`, ignoring spaces around it, is refused. A line that doesn't end with `|` is a comment if it begins with `#` or `##` and a space, even if it's a row that has lost its last `|` or has a remark after it.
 
 ## The plan
 
@@ -143,7 +143,7 @@ The checks and proofs about a plan start from the chart as it was read, so they 
 - No line below the second row of headings changes the size of the cast.
 
 **Only tested.**
-- Reading the chart. That includes each scene's length, each bar's times and sides, and who is in the crew. It also includes refusing a later row with a new name, or a dresser who is in both wings.
+- Reading the chart. That includes each scene's length, each bar's times and sides, and who is in the crew. It also includes every refusal, such as of a later row with a new name, a dresser who is in both wings or whose name isn't one, a heading with two lengths, headings that are repeated or have no rows, and a row that begins with `#`.
 - Printing the plan, and the exit codes. test/audit.py reads printed plans, and follows every pack and actor through the show as a crew would. Its random shows have up to 60 actors, or 26 with a crew.
 - That the planner always ends with a plan that passes the check, that a pack goes only to someone who speaks with it, that each swap starts as early as it can, and that a wing's list has no extra or repeated jobs. The audit covers these.
 - With a crew, that a job goes to the first dresser who is free, that a plan which already fits is kept, and how many more appearances enough dressers could cover. The audit covers these too.
