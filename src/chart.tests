@@ -200,7 +200,8 @@ test "mistakes in bars name the actor and the scene" {
 }
 
 test "a bar can't skip a block" {
-  expect mistake_in("|A 4m|\nAda|  ==|\n|B 4m|\n|C 4m|\nAda|=L  |")
+  skipped = each("|B 4m|", "|B 4m|\nBen|    |")
+  expect mistake_in("|A 4m|\nAda|  ==|\nBen|    |\n{skipped}\n|C 4m|\nAda|=L  |")
     == "line 5: Ada in A: a bar has to end with L or R, for the exit side"
 }
 
