@@ -121,6 +121,16 @@ Start   Done  Scene   Pack  Job                            With     First due on
 - If a speaking appearance has no microphone, every copy begins with the full report's `!!!` list and the lines that follow it about dressers and the search, and the exit code is 1.
 - NAME matches as names on the crew lines do, and dressers' names print as they're written there. If NAME isn't a dresser, or the chart has no crew lines, it prints no plan, says `micswap: Kim is not in the crew` and exits with 2. A mistake in the chart is reported first.
 
+## Limits
+
+- A chart that has lost its last rows is still planned, with those actors offstage.
+- A crossing with no swap isn't checked. An actor who leaves by the left and enters from the right a moment later draws no warning.
+- The search for the best plan can be cut short, even on a tiny show if it has a crew. Once it's cut short, the order of the chart's rows can change the result.
+- A wing with no dresser can cost a line, even across an interval. A pack goes on only in the wing where its wearer will enter, so a dresser in the other wing can't fit it early.
+- A dresser's copy doesn't say which plan it's from, so reprint them all after any change.
+- Names can't hold direction marks, which come with some pasted Hebrew or Arabic. A Turkish dotless i doesn't match its capital, so `--for IŞIK` doesn't find `Işık`.
+- The rule for a row that begins with `#` ignores spaces around the row, but not invisible characters. So `# 2 Sailor |=L  |` with a zero-width space after its last `|` is dropped as a comment, and `#Ada` with one before its `#` is an actor.
+
 ## How far to trust it
 
 The checks and proofs about a plan start from the chart as it was read, so they can't catch a misread chart. Apart from the opening `!!!`, they stop before the plan is turned into text.
