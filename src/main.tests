@@ -1,5 +1,24 @@
 import server/scenarios { CommandResult, run_command }
 
+// Runs the program on a simulated machine, whose only file is show.txt.
+pub fn run(arguments: Str, input: Str = "", show_txt: Str = "") -> CommandResult {
+  files: [(Str, [u8])] = [("show.txt", show_txt)]
+  var ended: CommandResult? = none
+  scenarios.run(main, autostart: false, files: files, () => {
+    ended = run_command(arguments, input: input)
+  })
+
+  ended else panic("the scene runs the command")
+}
+
+pub fn all_miked(stdout: Str) -> CommandResult { CommandResult { exit_code: 0, stdout } }
+
+pub fn some_missing(stdout: Str) -> CommandResult { CommandResult { exit_code: 1, stdout } }
+
+pub fn refusal(message: Str) -> CommandResult {
+  CommandResult { exit_code: 2, stderr: "micswap: {message}\n" }
+}
+
 // A column is a minute.
 const sample = """
   packs: 1
@@ -10,11 +29,6 @@ const sample = """
   Ben |       R==R |           |
   Zoë |       =L   |   R====L  |
   """
-
-fn with_tool(scene: fn()) {
-  files: [(Str, [u8])] = [("show.txt", sample)]
-  scenarios.run(main, autostart: false, files: files, scene)
-}
 
 const sample_plan = """
   !!!  1 SPEAKING APPEARANCE HAS NO MICROPHONE
@@ -48,57 +62,43 @@ const sample_plan = """
   """
 
 test "it plans a chart from a file or from standard input" with scenarios {
-  with_tool(() => {
-    expected = CommandResult { exit_code: 1, stdout: sample_plan }
-    expect run_command("show.txt") == expected
-    expect run_command("", input: sample) == expected
-    expect run_command("-", input: sample) == expected
-  })
+  expect run("show.txt", show_txt: sample) == some_missing(sample_plan)
+  expect run(each("", "-"), sample) == some_missing(sample_plan)
 }
 
 test "the help describes the crew lines" with scenarios {
-  with_tool(() => {
-    expect run_command("--help").stdout.contains("left crew: Jo, Sam\nright crew: Pat\n")
-  })
+  expect run("--help").stdout.contains("left crew: Jo, Sam\nright crew: Pat\n")
 }
 
 test "the help describes --for" with scenarios {
-  with_tool(() => {
-    expect run_command("--help").stdout.contains("--for NAME  print one dresser's jobs")
-  })
+  expect run("--help").stdout.contains("--for NAME  print one dresser's jobs")
 }
 
 const lighthouse: [u8] = embed "../examples/lighthouse.txt"
 const readme: [u8] = embed "../README.md"
 
 test "the example gets the plan that README.md shows" with scenarios {
-  with_tool(() => {
-    run = run_command("", input: lighthouse.utf8_lossy())
-    expect run.exit_code == 1 and readme.contains(lighthouse)
-    expect readme.contains("```\n{run.stdout}```\n")
-  })
+  ended = run("", lighthouse.utf8_lossy())
+  expect ended.exit_code == 1 and readme.contains(lighthouse)
+  expect readme.contains("```\n{ended.stdout}```\n")
 }
 
 test "with enough packs, it says so and succeeds" with scenarios {
-  with_tool(() => {
-    run = run_command("--packs 5 show.txt")
-    expect run.exit_code == 0
-    expect run.stdout.starts_with("Every speaking appearance has a microphone.\n\n3 of 5 packs")
-    expect run.stdout.ends_with("STAGE LEFT SWAPS\nNone.\n\nSTAGE RIGHT SWAPS\nNone.\n")
-  })
+  ended = run("--packs 5 show.txt", show_txt: sample)
+  expect ended.exit_code == 0
+  expect ended.stdout.starts_with("Every speaking appearance has a microphone.\n\n3 of 5 packs")
+  expect ended.stdout.ends_with("STAGE LEFT SWAPS\nNone.\n\nSTAGE RIGHT SWAPS\nNone.\n")
 }
 
 test "with no packs, every speaking appearance is listed" with scenarios {
-  with_tool(() => {
-    expect run_command("show.txt --packs 0").stdout.starts_with("""
-      !!!  4 SPEAKING APPEARANCES HAVE NO MICROPHONE
-      !!!
-      !!!  Ada  0:00 to 3:00    enters in Harbor
-      !!!  Ben  7:00 to 11:00   enters in Harbor
-      !!!  Zoë  7:00 to 9:00    enters in Harbor
-      !!!  Zoë  15:00 to 21:00  enters in Inn
-      """)
-  })
+  expect run("show.txt --packs 0", show_txt: sample).stdout.starts_with("""
+    !!!  4 SPEAKING APPEARANCES HAVE NO MICROPHONE
+    !!!
+    !!!  Ada  0:00 to 3:00    enters in Harbor
+    !!!  Ben  7:00 to 11:00   enters in Harbor
+    !!!  Zoë  7:00 to 9:00    enters in Harbor
+    !!!  Zoë  15:00 to 21:00  enters in Inn
+    """)
 }
 
 const without_packs = """
@@ -138,16 +138,11 @@ test "--packs takes the place of a packs line, whether or not there is one" with
 
     """
 
-  with_tool(() => {
-    expect run_command("--packs 1", input: input) == CommandResult { exit_code: 0, stdout }
-  })
+  expect run("--packs 1", input) == all_miked(stdout)
 }
 
 test "with neither --packs nor a packs line, the chart is refused" with scenarios {
-  stderr = "micswap: the chart needs a line such as \"packs: 4\"\n"
-  with_tool(() => {
-    expect run_command("", input: without_packs) == CommandResult { exit_code: 2, stderr }
-  })
+  expect run("", without_packs) == refusal(`the chart needs a line such as "packs: 4"`)
 }
 
 test "a malformed or repeated packs line is refused, even with --packs" with scenarios {
@@ -157,23 +152,15 @@ test "a malformed or repeated packs line is refused, even with --packs" with sce
     ("packs: 1\npacks: 1\n", `line 2: "packs" was already given`),
   )
 
-  with_tool(() => {
-    expect run_command(options, input: lines + without_packs)
-      == CommandResult { exit_code: 2, stderr: "micswap: {message}\n" }
-  })
+  expect run(options, lines + without_packs) == refusal(message)
 }
 
 test "a chart that can't be read gets no plan" with scenarios {
-  with_tool(() => {
-    expect run_command("", input: sample.replace("R==R", "R===")) == CommandResult {
-      exit_code: 2,
-      stderr: "micswap: line 6: Ben in Harbor: a bar has to end with L or R, for the exit side\n",
-    }
+  expect run("", sample.replace("R==R", "R==="))
+    == refusal("line 6: Ben in Harbor: a bar has to end with L or R, for the exit side")
 
-    expect run_command("gone.txt")
-      == CommandResult { exit_code: 2, stderr: "micswap: \"gone.txt\": no such file or folder\n" }
-    expect run_command("show.txt --packs -1").exit_code == 2
-  })
+  expect run("gone.txt") == refusal(`"gone.txt": no such file or folder`)
+  expect run("show.txt --packs -1", show_txt: sample).exit_code == 2
 }
 
 test "the plan says when the search was cut short" {
@@ -193,8 +180,7 @@ test "what more dressers could cover comes before any line about the search" {
 }
 
 test "a no-break space in a name doesn't get a pack taken off its actor onstage" with scenarios {
-  with_tool(() => {
-    run = run_command("", input: """
+  input = """
       packs: 1
       change: 2m
       cross: 0s
@@ -204,10 +190,10 @@ test "a no-break space in a name doesn't get a pack taken off its actor onstage"
               |B 4m|C 4m|
       Mary\u{a0}Ann|---L|    |
       Ben     |    |===L|
-      """)
+      """
 
-    expect run.exit_code == 1 and run.stdout.contains("with 0 swaps")
-  })
+  ended = run("", input)
+  expect ended.exit_code == 1 and ended.stdout.contains("with 0 swaps")
 }
 
 const misspelled = """
@@ -225,21 +211,15 @@ const misspelled = """
 
   """
 
-fn refusal_of_name(line: Int, name: Str) -> CommandResult {
-  stderr = "micswap: line {line}: {name} has no row under the first headings: "
-    + "check the spelling, or add a row there, even a blank one\n"
-  CommandResult { exit_code: 2, stderr }
-}
+const not_in_cast =
+  "has no row under the first headings: check the spelling, or add a row there, even a blank one"
 
 test "a misspelled name doesn't get a pack taken off its actor onstage" with scenarios {
-  with_tool(() => {
-    expect run_command("", input: misspelled) == refusal_of_name(10, "Katharine")
-  })
+  expect run("", misspelled) == refusal("line 10: Katharine {not_in_cast}")
 }
 
 test "a later row outside the cast is refused, even if it's blank" with scenarios {
-  with_tool(() => {
-    run = run_command("", input: """
+  input = """
       packs: 1
       change: 2m
       cross: 1m
@@ -254,15 +234,13 @@ test "a later row outside the cast is refused, even if it's blank" with scenario
       Scene |Storm 10m |
       Ada   |   ===L   |
       Benn  |          |
-      """)
+      """
 
-    expect run == refusal_of_name(14, "Benn")
-  })
+  expect run("", input) == refusal("line 14: Benn {not_in_cast}")
 }
 
 test "first headings with no rows don't pass the cast on to the next" with scenarios {
-  with_tool(() => {
-    run = run_command("", input: """
+  input = """
       packs: 1
       change: 2m
       cross: 1m
@@ -271,10 +249,9 @@ test "first headings with no rows don't pass the cast on to the next" with scena
 
       Scene |Harbor 10m|
       Ada   |====L     |
-      """)
+      """
 
-    expect run == refusal_of_name(8, "Ada")
-  })
+  expect run("", input) == refusal("line 8: Ada {not_in_cast}")
 }
 
 test "a blank first row lets an actor come on later, or stay out of the plan" with scenarios {
@@ -330,9 +307,7 @@ test "a blank first row lets an actor come on later, or stay out of the plan" wi
 
     """
 
-  with_tool(() => {
-    expect run_command("", input: input) == CommandResult { exit_code: 0, stdout }
-  })
+  expect run("", input) == all_miked(stdout)
 }
 
 test "two spellings under the first headings are two actors" with scenarios {
@@ -380,15 +355,7 @@ test "two spellings under the first headings are two actors" with scenarios {
 
     """
 
-  with_tool(() => {
-    expect run_command("", input: input) == CommandResult { exit_code: 0, stdout }
-  })
-}
-
-fn expect_plan(input: Str, exit_code: Int, stdout: Str) {
-  with_tool(() => {
-    expect run_command("", input: input) == CommandResult { exit_code, stdout }
-  })
+  expect run("", input) == all_miked(stdout)
 }
 
 test "one dresser does the urgent swap first" with scenarios {
@@ -435,7 +402,7 @@ test "one dresser does the urgent swap first" with scenarios {
 
     """
 
-  expect_plan(input, 0, stdout)
+  expect run("", input) == all_miked(stdout)
 }
 
 test "each job goes to the first free dresser on the crew line" with scenarios {
@@ -485,7 +452,7 @@ test "each job goes to the first free dresser on the crew line" with scenarios {
 
     """
 
-  expect_plan(input, 0, stdout)
+  expect run("", input) == all_miked(stdout)
 }
 
 test "a dresser doesn't help in the other wing" with scenarios {
@@ -535,7 +502,7 @@ test "a dresser doesn't help in the other wing" with scenarios {
 
     """
 
-  expect_plan(input, 1, stdout)
+  expect run("", input) == some_missing(stdout)
 }
 
 test "a swap moves to another break while its dresser meets a pack halfway" with scenarios {
@@ -583,7 +550,7 @@ test "a swap moves to another break while its dresser meets a pack halfway" with
 
     """
 
-  expect_plan(input, 0, stdout)
+  expect run("", input) == all_miked(stdout)
 }
 
 test "a wing with nobody has no swaps" with scenarios {
@@ -636,7 +603,7 @@ test "a wing with nobody has no swaps" with scenarios {
 
     """
 
-  expect_plan(input, 1, stdout)
+  expect run("", input) == some_missing(stdout)
 }
 
 test "a mistake in the crew lines gets no plan" with scenarios {
@@ -645,10 +612,7 @@ test "a mistake in the crew lines gets no plan" with scenarios {
     ("left crew: Jo, Sam\nright crew: Pat, JO", "line 5: JO is already in the crew"),
   )
 
-  with_tool(() => {
-    expect run_command("", input: sample.replace("30s\n", "30s\n{lines}\n"))
-      == CommandResult { exit_code: 2, stderr: "micswap: {message}\n" }
-  })
+  expect run("", sample.replace("30s\n", "30s\n{lines}\n")) == refusal(message)
 }
 
 const musical: [u8] = embed "../examples/musical.txt"
@@ -658,7 +622,7 @@ test "with four dressers a wing, the musical keeps the plan that it has with any
     with scenarios {
   input =
     musical.utf8_lossy().replace("Jo", "Jo, Sam, Kit, Lou").replace("Pat", "Pat, Raj, Tia, Uma")
-  expect_plan(input, 1, musical_plan.utf8_lossy())
+  expect run("", input) == some_missing(musical_plan.utf8_lossy())
 }
 
 const four_dressers = """
@@ -676,10 +640,6 @@ const four_dressers = """
   Elif  |            |  R===R |
   """
 
-fn expect_run(arguments: Str, input: Str, expected: CommandResult) {
-  with_tool(() => { expect run_command(arguments, input: input) == expected })
-}
-
 test "a dresser's copy has their jobs, and whom they meet when a pack crosses" with scenarios {
   stdout = """
     Jobs for Pat, stage right
@@ -689,7 +649,7 @@ test "a dresser's copy has their jobs, and whom they meet when a pack crosses" w
 
     """
 
-  expect_run("--for Pat", four_dressers, CommandResult { exit_code: 0, stdout })
+  expect run("--for Pat", four_dressers) == all_miked(stdout)
   expect readme.contains("```\n{stdout}```\n")
 }
 
@@ -701,7 +661,7 @@ test "a copy names its dresser as the crew line does" with scenarios {
 
     """
 
-  expect_run("--for 'mary  JO'", four_dressers, CommandResult { exit_code: 0, stdout })
+  expect run("--for 'mary  JO'", four_dressers) == all_miked(stdout)
 }
 
 test "a dresser with no jobs is told so" with scenarios {
@@ -711,7 +671,7 @@ test "a dresser with no jobs is told so" with scenarios {
 
     """
 
-  expect_run("--for Raj", four_dressers, CommandResult { exit_code: 0, stdout })
+  expect run("--for Raj", four_dressers) == all_miked(stdout)
 }
 
 test "a copy leaves out the others' jobs, and keeps a blank With column" with scenarios {
@@ -738,7 +698,7 @@ test "a copy leaves out the others' jobs, and keeps a blank With column" with sc
 
     """
 
-  expect_run("--for Sam", input, CommandResult { exit_code: 0, stdout })
+  expect run("--for Sam", input) == all_miked(stdout)
 }
 
 test "--for works with --packs" with scenarios {
@@ -764,25 +724,23 @@ test "--for works with --packs" with scenarios {
 
     """
 
-  expect_run("--packs 2 --for Jo", input, CommandResult { exit_code: 0, stdout })
+  expect run("--packs 2 --for Jo", input) == all_miked(stdout)
 }
 
 test "a name that isn't in the crew gets no plan, and is shown as it was typed" with scenarios {
   name = each("Ada", "Kim", "kim  LEE", "none", "")
-  stderr = "micswap: {name} is not in the crew\n"
-  expect_run("--for '{name}'", four_dressers, CommandResult { exit_code: 2, stderr })
+  expect run("--for '{name}'", four_dressers) == refusal("{name} is not in the crew")
 }
 
 test "without crew lines, nobody is in the crew" with scenarios {
   input = four_dressers.replace("left crew: Sam, Mary Jo\nright crew: Pat, Raj\n", "")
-  stderr = "micswap: Pat is not in the crew\n"
-  expect_run("--for Pat", input, CommandResult { exit_code: 2, stderr })
+  expect run("--for Pat", input) == refusal("Pat is not in the crew")
 }
 
 test "a mistake in the chart is reported ahead of a wrong name" with scenarios {
   input = four_dressers.replace("|==L", "|==X")
-  stderr = "micswap: line 8: Ada in Harbor: expected =, -, L, R or a space, but found \"X\"\n"
-  expect_run("--for Kim", input, CommandResult { exit_code: 2, stderr })
+  expect run("--for Kim", input)
+    == refusal(`line 8: Ada in Harbor: expected =, -, L, R or a space, but found "X"`)
 }
 
 const sample_with_crew = "left crew: Jo, Sam\nright crew: Pat\n{sample}"
@@ -801,7 +759,7 @@ test "every copy begins with who has no microphone, even one with no jobs" with 
 
   (name, jobs) = each(("Jo", jos_jobs), ("Sam", "None."))
   stdout = "{warning}\n\nJobs for {name}, stage left\n{jobs}\n"
-  expect_run("--for {name}", sample_with_crew, CommandResult { exit_code: 1, stdout })
+  expect run("--for {name}", sample_with_crew) == some_missing(stdout)
 }
 
 test "a copy says when the search was cut short" {
@@ -818,11 +776,8 @@ test "a copy says when the search was cut short" {
     """)
 }
 
-// The chart gets neither a plan nor a dresser's copy, with any number of packs.
-fn expect_refusal(input: Str, message: Str) {
-  arguments = each("", "--for Pat", "--packs 2")
-  expect_run(arguments, input, CommandResult { exit_code: 2, stderr: "micswap: {message}\n" })
-}
+// A refused chart gets neither a plan nor a dresser's copy, with any number of packs.
+const any_options: [Str] = ["", "--for Pat", "--packs 2"]
 
 test "a swap isn't given to a remark, to nobody or to two dressers as one" with scenarios {
   name = each("none # Jo is ill", "0", "nobody", "None.", "Jo & Pat")
@@ -839,10 +794,9 @@ test "a swap isn't given to a remark, to nobody or to two dressers as one" with 
 
     """
 
-  expect_refusal(
-    input,
+  expect run(each(any_options), input) == refusal(
     "line 4: \"{name}\" isn't a dresser's name: write only names, with commas between them, "
-      + `as in "Jo, Sam", or "none" by itself`,
+      + `as in "Jo, Sam", or "none" by itself`
   )
 }
 
@@ -859,10 +813,9 @@ test "a swap isn't timed by the last of a heading's two lengths" with scenarios 
 
     """
 
-  expect_refusal(
-    input,
+  expect run(each(any_options), input) == refusal(
     "line 5: \"{heading}\" seems to have two lengths: "
-      + `join them, as in "Inn 6m30s", or put a colon after the name`,
+      + `join them, as in "Inn 6m30s", or put a colon after the name`
   )
 }
 
@@ -884,7 +837,8 @@ test "two who speak together don't share a pack because their headings are repea
 
     """
 
-  expect_refusal(input, "line 11: these headings repeat line 8: remove them, or rename a scene")
+  expect run(each(any_options), input)
+    == refusal("line 11: these headings repeat line 8: remove them, or rename a scene")
 }
 
 test "a pack isn't swapped during an act's title" with scenarios {
@@ -903,10 +857,9 @@ test "a pack isn't swapped during an act's title" with scenarios {
 
     """
 
-  expect_refusal(
-    input,
+  expect run(each(any_options), input) == refusal(
     "line 9: these headings have no rows: remove them if they're a title, "
-      + "but an interval by itself needs an actor's row, even a blank one",
+      + "but an interval by itself needs an actor's row, even a blank one"
   )
 }
 
@@ -923,7 +876,8 @@ test "a row that begins with # is neither dropped nor given a pack on a guess" w
 
     """
 
-  expect_refusal(input, "line 8: write ## to leave this row out, or drop the # to keep it")
+  expect run(each(any_options), input)
+    == refusal("line 8: write ## to leave this row out, or drop the # to keep it")
 }
 
 test "a chart that comes close to being misread in five ways still gets its plan" with scenarios {
@@ -982,5 +936,5 @@ test "a chart that comes close to being misread in five ways still gets its plan
 
     """
 
-  expect_plan(input, 0, stdout)
+  expect run("", input) == all_miked(stdout)
 }
