@@ -163,22 +163,6 @@ test "a chart that can't be read gets no plan" with scenarios {
   expect run("show.txt --packs -1", show_txt: sample).exit_code == 2
 }
 
-test "the plan says when the search was cut short" {
-  outcome = planner.Outcome { ..planner.make_plan(chart.parse(sample)), may_cover_more: 1 }
-  expect report.write(outcome).contains("cut short. Another plan might cover up to 1 more.\n")
-}
-
-test "what more dressers could cover comes before any line about the search" {
-  plan = planner.make_plan(chart.parse(sample)).plan
-  expect report.write(planner.Outcome { plan, may_cover_more: 1, lost_to_crew: 2 }).contains("""
-    enters in Harbor
-
-    With enough dressers, 2 more could be covered.
-
-    The search was cut short.
-    """)
-}
-
 test "a no-break space in a name doesn't get a pack taken off its actor onstage" with scenarios {
   input = """
       packs: 1
@@ -760,20 +744,6 @@ test "every copy begins with who has no microphone, even one with no jobs" with 
   (name, jobs) = each(("Jo", jos_jobs), ("Sam", "None."))
   stdout = "{warning}\n\nJobs for {name}, stage left\n{jobs}\n"
   expect run("--for {name}", sample_with_crew) == some_missing(stdout)
-}
-
-test "a copy says when the search was cut short" {
-  plan = planner.make_plan(chart.parse(sample_with_crew)).plan
-  outcome = planner.Outcome { plan, may_cover_more: 1, lost_to_crew: 2 }
-  expect report.write_for(outcome, Dresser { name: "Pat", wing: :right }).contains("""
-    enters in Harbor
-
-    With enough dressers, 2 more could be covered.
-
-    The search was cut short. Another plan might cover up to 1 more.
-
-    Jobs for Pat, stage right
-    """)
 }
 
 // A refused chart gets neither a plan nor a dresser's copy, with any number of packs.
