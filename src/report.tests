@@ -1,15 +1,5 @@
 import ./chart
-
-// Zoë's first appearance has no microphone. A column is a minute.
-const sample = """
-  packs: 1
-  change: 1m
-  cross: 30s
-      | Harbor 12m | Inn   11m |
-  Ada |==L   -L    |           |
-  Ben |       R==R |           |
-  Zoë |       =L   |   R====L  |
-  """
+import ./samples { sample }
 
 // A show this small doesn't lead to these counts, so they're made up.
 fn outcome_of(text: Str, may_cover_more: Size, lost_to_crew: Size) -> Outcome {
