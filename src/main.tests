@@ -65,7 +65,7 @@ test "the help describes --for" with scenarios {
 }
 
 const lighthouse: [u8] = embed "../examples/lighthouse.txt"
-const readme: [u8] = embed "../README.md"
+pub const readme: [u8] = embed "../README.md"
 
 test "the example gets the plan that README.md shows" with scenarios {
   ended = run("", lighthouse.utf8_lossy())
@@ -151,141 +151,4 @@ test "a chart that can't be read gets no plan" with scenarios {
 
   expect run("gone.txt") == refusal(`"gone.txt": no such file or folder`)
   expect run("show.txt --packs -1", show_txt: sample).exit_code == 2
-}
-
-const four_dressers = """
-  packs: 2
-  change: 2m
-  cross: 1m
-  left crew: Sam, Mary Jo
-  right crew: Pat, Raj
-
-  Scene | Harbor 12m | Inn 8m |
-  Ada   |==L         |        |
-  Ben   |===L        |        |
-  Cora  |     L======|===L    |
-  Dev   |       R===R|        |
-  Elif  |            |  R===R |
-  """
-
-test "a dresser's copy has their jobs, and whom they meet when a pack crosses" with scenarios {
-  stdout = """
-    Jobs for Pat, stage right
-    Start   Done  Scene   Pack  Job                            With     First due on
-     4:00   7:00  Harbor     2  FROM LEFT (off Ben), onto Dev  Mary Jo  Dev at 7:00
-    12:00  14:00  Inn        2  Off Dev, onto Elif                      Elif at 14:00
-
-    """
-
-  expect run("--for Pat", four_dressers) == all_miked(stdout)
-  expect readme.contains("```\n{stdout}```\n")
-}
-
-test "a copy names its dresser as the crew line does" with scenarios {
-  stdout = """
-    Jobs for Mary Jo, stage left
-    Start  Done  Scene   Pack  Job                           With  First due on
-     4:00  7:00  Harbor     2  Off Ben, CARRY RIGHT for Dev  Pat   Dev at 7:00
-
-    """
-
-  expect run("--for 'mary  JO'", four_dressers) == all_miked(stdout)
-}
-
-test "a dresser with no jobs is told so" with scenarios {
-  stdout = """
-    Jobs for Raj, stage right
-    None.
-
-    """
-
-  expect run("--for Raj", four_dressers) == all_miked(stdout)
-}
-
-test "a copy leaves out the others' jobs, and keeps a blank With column" with scenarios {
-  input = """
-    packs: 2
-    change: 2m
-    cross: 1m
-    left crew: Sam, Jo
-    right crew: Pat
-
-    Scene | Harbor 12m | Inn 8m |
-    Ada   |==L         |        |
-    Ben   |===L        |        |
-    Cora  |     L==L   |        |
-    Dev   |      L=====|===L    |
-    Elif  |           L|====R   |
-    """
-
-  stdout = """
-    Jobs for Sam, stage left
-    Start   Done  Scene   Pack  Job                  With  First due on
-     3:00   5:00  Harbor     1  Off Ada, onto Cora         Cora at 5:00
-     9:00  11:00  Harbor     1  Off Cora, onto Elif        Elif at 11:00
-
-    """
-
-  expect run("--for Sam", input) == all_miked(stdout)
-}
-
-test "--for works with --packs" with scenarios {
-  input = """
-    packs: 1
-    change: 2m
-    cross: 1m
-    left crew: Jo
-    right crew: Pat
-
-    Scene | Harbor 12m | Inn 8m |
-    Ada   |==L         |        |
-    Ben   |===L  ------|-L      |
-    Cora  |          L=|===L    |
-    Dev   |---L  =====L|        |
-    """
-
-  stdout = """
-    Jobs for Jo, stage left
-    Start  Done  Scene   Pack  Job                 With  First due on
-     4:00  6:00  Harbor     2  Off Ben, onto Dev         Dev at 6:00
-     6:00  8:00  Harbor     1  Off Ada, onto Cora        Cora at 10:00
-
-    """
-
-  expect run("--packs 2 --for Jo", input) == all_miked(stdout)
-}
-
-test "a name that isn't in the crew gets no plan, and is shown as it was typed" with scenarios {
-  name = each("Ada", "Kim", "kim  LEE", "none", "")
-  expect run("--for '{name}'", four_dressers) == refusal("{name} is not in the crew")
-}
-
-test "without crew lines, nobody is in the crew" with scenarios {
-  input = four_dressers.replace("left crew: Sam, Mary Jo\nright crew: Pat, Raj\n", "")
-  expect run("--for Pat", input) == refusal("Pat is not in the crew")
-}
-
-test "a mistake in the chart is reported ahead of a wrong name" with scenarios {
-  input = four_dressers.replace("|==L", "|==X")
-  expect run("--for Kim", input)
-    == refusal(`line 8: Ada in Harbor: expected =, -, L, R or a space, but found "X"`)
-}
-
-const sample_with_crew = "left crew: Jo, Sam\nright crew: Pat\n{sample}"
-
-test "every copy begins with who has no microphone, even one with no jobs" with scenarios {
-  warning = """
-    !!!  1 SPEAKING APPEARANCE HAS NO MICROPHONE
-    !!!
-    !!!  Zoë  7:00 to 9:00  enters in Harbor
-    """
-
-  jos_jobs = """
-    Start  Done  Scene   Pack  Job                           With  First due on
-     3:00  4:30  Harbor     1  Off Ada, CARRY RIGHT for Ben  Pat   Ada at 6:00
-    """
-
-  (name, jobs) = each(("Jo", jos_jobs), ("Sam", "None."))
-  stdout = "{warning}\n\nJobs for {name}, stage left\n{jobs}\n"
-  expect run("--for {name}", sample_with_crew) == some_missing(stdout)
 }
