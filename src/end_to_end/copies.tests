@@ -96,6 +96,79 @@ test "every copy begins with who has no microphone, even one with no jobs" with 
   expect run("--for {name}", input) == some_missing(stdout)
 }
 
+test "a copy says what more dressers could cover" with scenarios {
+  input = """
+    packs: 2
+    change: 2m
+    cross: 1m
+    left crew: Jo
+    right crew: Pat
+
+    Scene| Harbor 12m | Inn 8m |
+    Ada  |===R        |        |
+    Ben  |====L       |        |
+    Cora |       L====|===L    |
+    Dev  |       L=L  |        |
+    """
+
+  stdout = """
+    !!!  1 SPEAKING APPEARANCE HAS NO MICROPHONE
+    !!!
+    !!!  Dev  7:00 to 10:00  enters in Harbor
+
+    With enough dressers, 1 more could be covered.
+
+    Jobs for Jo, stage left
+    Start  Done  Scene   Pack  Job                 With  First due on
+     5:00  7:00  Harbor     2  Off Ben, onto Cora        Cora at 7:00
+
+    """
+
+  expect run("--for Jo", input) == some_missing(stdout)
+}
+
+test "a copy warns of a search that's cut short, even on a tiny show" with scenarios {
+  input = """
+    packs: 7
+    change: 3m
+    cross: 1m
+    left crew: Jo
+    right crew: Pat
+
+    Scene|Harbor 10m|Interval 20m|Inn 10m   |
+    A1   |=========L|            |          |
+    A2   |=========L|            |          |
+    A3   |=========L|            |          |
+    A4   |=========L|            |          |
+    A5   |=========L|            |          |
+    A6   |=========L|            |          |
+    A7   |=========L|            |          |
+    B1   |          |            |L========L|
+    B2   |          |            |L========L|
+    B3   |          |            |L========L|
+    B4   |          |            |L========L|
+    B5   |          |            |L========L|
+    B6   |          |            |L========L|
+    B7   |          |            |L==L      |
+    """
+
+  stdout = """
+    !!!  1 SPEAKING APPEARANCE HAS NO MICROPHONE
+    !!!
+    !!!  B7  30:00 to 34:00  enters in Inn
+
+    With enough dressers, 1 more could be covered.
+
+    The search was cut short. Another plan might cover up to 1 more.
+
+    Jobs for Pat, stage right
+    None.
+
+    """
+
+  expect run("--for Pat", input) == some_missing(stdout)
+}
+
 test "a name that isn't in the crew gets no plan, and is shown as it was typed" with scenarios {
   name = each("Ada", "Kim", "kim  LEE", "none", "")
   expect run("--for '{name}'", four_dressers) == refusal("{name} is not in the crew")

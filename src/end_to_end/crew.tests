@@ -170,6 +170,55 @@ test "a swap moves to another break while its dresser meets a pack halfway" with
   expect run("", input) == all_miked(stdout)
 }
 
+test "a swap that takes no time has no mark, and its dresser can start another at once"
+    with scenarios {
+  input = """
+    packs: 2
+    change: 0s
+    cross: 1m
+    left crew: Jo
+    right crew: Pat
+
+    Scene|Harbor 4m   |Inn 4m      |
+    Ada  |===========L|            |
+    Ben  |  R========R|            |
+    Cora |            |L=======L   |
+    Dev  |            |   L======L |
+    """
+
+  stdout = """
+    Every speaking appearance has a microphone.
+
+    2 of 2 packs in use, with 2 swaps. A change takes 0:00 and a crossing 1:00.
+
+    CHART BY MICROPHONE
+    = speaking   - silent   . worn offstage   * swap   ! speaking with no microphone
+
+                  |Harbor 4m   |Inn 4m      |
+                  |0:00        |4:00        |
+    Pack 1  Ada   |===========L|            |
+            Cora  |            |L=======L...|
+    Pack 2  Ben   |..R========R|***         |
+            Dev   |            |***L======L.|
+
+    BEFORE THE SHOW
+    Pack 1 onto Ada
+    Pack 2 onto Ben
+
+    STAGE LEFT SWAPS
+    Start  Done  Scene  Pack  Who  Job                             First due on
+     4:00  4:00  Inn       1  Jo   Off Ada, onto Cora              Cora at 4:00
+     4:00  5:00  Inn       2  Jo   FROM RIGHT (off Ben), onto Dev  Dev at 5:00
+
+    STAGE RIGHT SWAPS
+    Start  Done  Scene  Pack  Who  Job                          First due on
+     4:00  5:00  Inn       2  Pat  Off Ben, CARRY LEFT for Dev  Dev at 5:00
+
+    """
+
+  expect run("", input) == all_miked(stdout)
+}
+
 test "a wing with nobody has no swaps" with scenarios {
   input = """
     packs: 2

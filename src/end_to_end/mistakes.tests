@@ -168,3 +168,40 @@ test "odd names, recurring scenes, a lone interval and # are planned where they 
 
   expect run("", input) == all_miked(stdout)
 }
+
+test "of two bars that run off the end of the chart, the upper is reported" with scenarios {
+  input = """
+    packs: 1
+    change: 1m
+    cross: 1m
+
+    Scene|Harbor 12m  |
+    Ada  |===L        |
+    Ben  |            |
+
+    Scene|Inn 12m     |
+    Ben  |        L===|
+    Ada  |         ===|
+    """
+
+  expect run(each(any_options), input)
+    == refusal("line 10: Ben in Inn: a bar has to end with L or R, for the exit side")
+}
+
+test "a bar that runs on into headings with no rows is reported ahead of them" with scenarios {
+  input = """
+    packs: 1
+    change: 1m
+    cross: 1m
+
+    Scene|Harbor 12m  |
+    Ada  |        L===|
+
+    Scene|Act Two 12m |
+    Scene|Inn 12m     |
+    Ada  |===L        |
+    """
+
+  expect run(each(any_options), input)
+    == refusal("line 6: Ada in Harbor: a bar has to end with L or R, for the exit side")
+}
