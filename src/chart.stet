@@ -3,8 +3,10 @@
 import unicode
 import ./bars
 import ./clock { Seconds }
+import ./dressers
 import ./mistakes { Mistake, Problem, Setting }
-import ./show { Actor, Block, Crew, Dresser, Scene, Show, Timing, Wing }
+import ./names { key_of }
+import ./show { Actor, Block, Crew, Scene, Show, Timing }
 
 // What has been read so far.
 type Reader {
@@ -87,29 +89,6 @@ fn is_line_break(char: Char) -> Bool {
   char is '\r' | '\u{b}' | '\u{c}' | '\u{85}' | '\u{2028}' | '\u{2029}'
 }
 
-// Names that read the same have the same key, whatever their case and spacing.
-fn key_of(name: Str) -> Text {
-  var visible = ""
-  for char in name.chars {
-    if not unicode.is_default_ignorable(char) { visible.push_char(char) }
-  }
-
-  unicode.name_key(unicode.words(visible).join(" "))
-}
-
-// Matches a name as the crew lines do, and returns it as they write it.
-pub fn find_dresser(show: Show, typed: Str) -> Dresser? {
-  crew = try show.crew
-  key = key_of(typed)
-  for wing in Wing.all {
-    for name in crew.in_wing(wing) {
-      if key_of(name) == key { return Dresser { name, wing } }
-    }
-  }
-
-  none
-}
-
 fn Reader.read_setting(edit self, line: Str) {
   (name, some(text)) = line.cut(':') else fail Problem.unknown_line
   label = name.words().list().join(" ").lower_ascii()
@@ -129,7 +108,7 @@ fn parse_count(text: Str) -> Size? { Size.of(try text.parse_digits(10)) }
 fn Reader.read_dressers(edit self, text: Str) -> List<Text> {
   if key_of(text) == "none" { return [] }
 
-  var names = List<Text>()
+  var crew = List<Text>()
   for written in text.split(',') {
     name = unicode.trim(written)
     key = key_of(name)
@@ -137,44 +116,15 @@ fn Reader.read_dressers(edit self, text: Str) -> List<Text> {
     if key == "none" { fail Problem.none_among_dressers }
     if @rows.has(key) { fail Problem.dresser_in_cast(name) }
     if not @dresser_keys.add(key) { fail Problem.repeated_dresser(name) }
-    names.push(name)
+    crew.push(name)
   }
 
   // The line's other mistakes come first, wherever they are in it.
-  if names.first_where(name => not is_dresser_name(name)) is some(name) {
+  if crew.first_where(name => not dressers.is_valid_name(name)) is some(name) {
     fail Problem.bad_dresser(name)
   }
 
-  names
-}
-
-// Whatever is taken for a name is given jobs, so it mustn't be a remark, nobody or two people.
-fn is_dresser_name(name: Str) -> Bool {
-  key = key_of(name)
-  words = unicode.split_where(key, char => divides_name(char))
-  starts_with_letter(key)
-    and words.all(word => has_only_letters_and_digits(word))
-    and not words.any(word => word is "none" | "nobody" | "and")
-}
-
-fn divides_name(char: Char) -> Bool {
-  char is ' ' | '.' | '-' | '\u{2010}' | '\u{2011}' | '\'' | '‘' | '’'
-}
-
-fn starts_with_letter(text: Str) -> Bool {
-  text.chars.first() is some(char) and unicode.is_letter(char)
-}
-
-// An accent counts as part of the letter before it.
-fn has_only_letters_and_digits(word: Str) -> Bool {
-  var follows_letter = false
-  for char in word.chars {
-    if follows_letter and unicode.category(char) is :nonspacing_mark | :spacing_mark { continue }
-    follows_letter = unicode.is_letter(char)
-    if not follows_letter and not unicode.is_digit(char) { return false }
-  }
-
-  true
+  crew
 }
 
 // A row of headings begins a block, which carries on from where the last one ended.

@@ -1,4 +1,4 @@
-import ./show { Appearance }
+import ./show { Appearance, Dresser }
 
 const settings = "packs: 2\nchange: 1m\ncross: 45s\n"
 
@@ -388,7 +388,7 @@ test "a dresser with an actor's name is reported at the later line" {
 }
 
 fn dresser_in(lines: Str, typed: Str) -> Dresser? {
-  find_dresser(parse("{settings}{lines}\n|A 4m|\nAda|=L  |"), typed)
+  dressers.find(parse("{settings}{lines}\n|A 4m|\nAda|=L  |"), typed)
 }
 
 test "a dresser is found however the name is typed, and keeps the crew line's spelling" {

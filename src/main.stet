@@ -1,6 +1,7 @@
 import cli
 import io
 import ./chart
+import ./dressers
 import ./planner
 import ./report
 import ./show { Dresser }
@@ -57,7 +58,7 @@ fn main() -> u8 {
   // Planning can take minutes, so a wrong name is refused before it starts.
   var dresser: Dresser? = none
   if options.dresser is some(name) {
-    dresser = chart.find_dresser(show, name)
+    dresser = dressers.find(show, name)
     if dresser is none {
       io.print_error("micswap: {name} is not in the crew")
       return bad_input
