@@ -2,11 +2,12 @@
 
 import unicode
 import ./bars
-import ./clock { Seconds }
+import ./clock
 import ./dressers
+import ./headings { SceneKey }
 import ./mistakes { Mistake, Problem, Setting }
 import ./names { key_of }
-import ./show { Actor, Block, Crew, Scene, Show, Timing }
+import ./show { Actor, Block, Crew, Show, Timing }
 
 // What has been read so far.
 type Reader {
@@ -20,9 +21,6 @@ type Reader {
   keys_in_block: Set<Text> = Set(),
   keys_in_block_before: Set<Text> = Set(),
 }
-
-// What makes two headings the same, however they're typed.
-type SceneKey { name: Text, length: Seconds }
 
 // If `packs` is given, it takes the place of the chart's own number, which may then be left out.
 pub fn parse(chart: [u8], packs: Size? = none) -> Show {
@@ -128,27 +126,13 @@ fn Reader.read_dressers(edit self, text: Str) -> List<Text> {
 }
 
 // A row of headings begins a block, which carries on from where the last one ended.
-fn Reader.read_headings(edit self, line: Int, headings: [Str]) {
+fn Reader.read_headings(edit self, line: Int, cells: [Str]) {
   @end_block()
 
-  var scenes = List<Scene>(), starts: Seconds = 0, first_column: Size = 0
-  if @blocks.last() is some(block) and block.scenes.last() is some(previous) {
-    starts = previous.ends
-    first_column = previous.first_column + previous.width
-  }
-
-  for heading in headings {
-    (name, length) = parse_heading(heading)
-    ends = Seconds.of(starts + length) else fail Problem.show_too_long
-    width = unicode.display_width(heading)
-    scenes.push(Scene { name, heading, starts, ends, first_column, width })
-    starts = ends
-    first_column += width
-  }
+  scenes = headings.parse_row(cells, @blocks.last()?.scenes.last())
 
   // Headings that are repeated at the top of a new page would be played twice.
-  keys =
-    scenes.map(scene => SceneKey { name: key_of(scene.name), length: scene.ends - scene.starts })
+  keys = headings.keys_of(scenes)
   if @heading_lines.get(keys) is some(earlier) { fail Problem.repeated_headings(earlier) }
   @heading_lines[keys] = line
 
@@ -167,18 +151,6 @@ fn Reader.end_block(edit self) {
     line = @heading_lines.values().last() else panic("every block has a line")
     fail Mistake.at_line(line, :headings_without_rows)
   }
-}
-
-fn parse_heading(heading: Str) -> (Str, Seconds) {
-  text = heading.trim()
-  (name, some(last_word)) = text.cut_last(' ') else fail Problem.bad_heading(text)
-  length = clock.parse_length(last_word) else fail Problem.bad_heading(text)
-
-  // In "Scene 3h 5m", there's no telling whether the 3h is part of the name.
-  key = key_of(name)
-  if clock.mentions_length(key) and not key.ends_with(":") { fail Problem.two_lengths(text) }
-  if length == 0 { fail Problem.bad_heading(text) }
-  (name.trim(), length)
 }
 
 fn Reader.read_actor(edit self, line: Int, name: Str, cells: [Str]) {

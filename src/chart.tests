@@ -1,4 +1,4 @@
-import ./show { Appearance, Dresser }
+import ./show { Appearance, Dresser, Scene }
 
 const settings = "packs: 2\nchange: 1m\ncross: 45s\n"
 
