@@ -5,6 +5,7 @@ import ./bars
 import ./clock
 import ./dressers
 import ./headings { SceneKey }
+import ./lines
 import ./mistakes { Mistake, Problem, Setting }
 import ./names { key_of }
 import ./show { Actor, Block, Crew, Show, Timing }
@@ -52,39 +53,12 @@ fn Reader.read_line(edit self, number: Int, bytes: [u8]) {
   // No line under later headings adds to the cast.
   claim if old @blocks.size > 1 { @rows.size == old @rows.size }
 
-  // An editor would show two lines here, and the second mustn't be skipped as part of a comment.
-  if bytes.trim().utf8_lossy().chars.any(char => is_line_break(char)) { fail Problem.line_break }
-
-  if is_left_out(bytes) { return }
-
-  line = bytes.trim_end().utf8() else fail Problem.not_utf8
-  if line.has('\t') { fail Problem.tab }
-  if line.chars.any(char => char.is_unsafe_to_print()) { fail Problem.control_character }
-
-  (name, some(rest)) = line.cut('|') else return @read_setting(line)
-  inside = rest.strip_suffix("|") else fail Problem.unclosed_row
-  cells = inside.split('|').list()
-  if key_of(name) is "" | "scene" { return @read_headings(number, cells) }
-  @read_actor(number, unicode.trim(name), cells)
-}
-
-// Whether a line is blank or a comment. It fails for a row that could be a comment or an actor.
-fn is_left_out(bytes: [u8]) -> Bool {
-  text = bytes.utf8_lossy()
-  line = unicode.trim(text)
-  if line.ends_with("|") and line.strip_prefix("#") is some(rest) {
-    if rest.starts_with("#") { return true }
-    if rest.chars.first() is some(char) and unicode.is_digit(char) { return false }
-    fail Problem.doubtful_row
+  match lines.parse(bytes) {
+    :left_out => {}
+    :setting(line) => @read_setting(line)
+    :headings(cells) => @read_headings(number, cells)
+    :actor(name, cells) => @read_actor(number, name, cells)
   }
-
-  // Any other comment's # stands alone.
-  first_word = bytes.words().first() else return true
-  first_word.all(byte => byte == '#')
-}
-
-fn is_line_break(char: Char) -> Bool {
-  char is '\r' | '\u{b}' | '\u{c}' | '\u{85}' | '\u{2028}' | '\u{2029}'
 }
 
 fn Reader.read_setting(edit self, line: Str) {
