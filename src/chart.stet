@@ -1,21 +1,17 @@
 // Reads a chart. README.md describes the format.
 
-import unicode
 import ./bars
-import ./clock
-import ./dressers
 import ./headings { SceneKey }
 import ./lines
-import ./mistakes { Mistake, Problem, Setting }
+import ./mistakes { Mistake, Problem }
 import ./names { key_of }
-import ./show { Actor, Block, Crew, Show, Timing }
+import ./settings { Settings }
+import ./show { Actor, Block, Show }
 
 // What has been read so far.
 type Reader {
   given_packs: Size?,
-  settings: Map<Setting, Size> = Map(),
-  crews: Map<Setting, List<Text>> = Map(),
-  dresser_keys: Set<Text> = Set(),
+  settings: Settings = Settings(),
   blocks: List<Block> = [],
   heading_lines: Map<List<SceneKey>, Int> = Map(),  // where each block begins
   rows: Map<Text, bars.Row> = Map(),                // by the key of the actor's name
@@ -55,48 +51,10 @@ fn Reader.read_line(edit self, number: Int, bytes: [u8]) {
 
   match lines.parse(bytes) {
     :left_out => {}
-    :setting(line) => @read_setting(line)
+    :setting(line) => @settings.read_line(line, key => @rows.has(key))
     :headings(cells) => @read_headings(number, cells)
     :actor(name, cells) => @read_actor(number, name, cells)
   }
-}
-
-fn Reader.read_setting(edit self, line: Str) {
-  (name, some(text)) = line.cut(':') else fail Problem.unknown_line
-  label = name.words().list().join(" ").lower_ascii()
-  setting = Setting.all.first_where(known => known.label == label) else fail Problem.unknown_line
-  if @settings.has(setting) or @crews.has(setting) { fail Problem.repeated_setting(setting) }
-
-  malformed = Problem.bad_setting(setting)
-  match setting {
-    :packs => @settings[setting] = parse_count(text.trim()) else fail malformed
-    :change | :cross => @settings[setting] = clock.parse_length(text.trim()) else fail malformed
-    :left_crew | :right_crew => @crews[setting] = @read_dressers(text)
-  }
-}
-
-fn parse_count(text: Str) -> Size? { Size.of(try text.parse_digits(10)) }
-
-fn Reader.read_dressers(edit self, text: Str) -> List<Text> {
-  if key_of(text) == "none" { return [] }
-
-  var crew = List<Text>()
-  for written in text.split(',') {
-    name = unicode.trim(written)
-    key = key_of(name)
-    if key == "" { fail Problem.unnamed_dresser }
-    if key == "none" { fail Problem.none_among_dressers }
-    if @rows.has(key) { fail Problem.dresser_in_cast(name) }
-    if not @dresser_keys.add(key) { fail Problem.repeated_dresser(name) }
-    crew.push(name)
-  }
-
-  // The line's other mistakes come first, wherever they are in it.
-  if crew.first_where(name => not dressers.is_valid_name(name)) is some(name) {
-    fail Problem.bad_dresser(name)
-  }
-
-  crew
 }
 
 // A row of headings begins a block, which carries on from where the last one ended.
@@ -135,7 +93,7 @@ fn Reader.read_actor(edit self, line: Int, name: Str, cells: [Str]) {
 
   // The first block's rows are the cast, since a misspelled name can't be told from a new one.
   if @blocks.size > 1 and not @rows.has(key) { fail Problem.not_in_cast(name) }
-  if @dresser_keys.has(key) { fail Problem.dresser_in_cast(name) }
+  if @settings.has_dresser(key) { fail Problem.dresser_in_cast(name) }
   if not @keys_in_block.add(key) { fail Problem.repeated_actor(name) }
   if cells.size != block.scenes.size {
     fail Problem.wrong_cell_count(cells.size, block.scenes.size)
@@ -145,24 +103,12 @@ fn Reader.read_actor(edit self, line: Int, name: Str, cells: [Str]) {
   for at, scene in block.scenes { row.read_cell(line, scene, cells[at]) }
 }
 
-fn Reader.setting(self, setting: Setting) -> Size {
-  @settings.get(setting) else fail Mistake.missing_setting(setting)
-}
-
-fn Reader.crew(self) -> Crew? {
-  if @crews.is_empty() { return none }
-
-  left = @crews.get(:left_crew) else fail Mistake.missing_setting(:left_crew)
-  right = @crews.get(:right_crew) else fail Mistake.missing_setting(:right_crew)
-  Crew { left, right }
-}
-
 fn Reader.finish(edit self) -> Show {
   @end_block()
 
-  packs = @given_packs else @setting(:packs)
-  timing = Timing { change: @setting(:change), cross: @setting(:cross) }
-  crew = @crew()
+  packs = @given_packs else @settings.packs()
+  timing = @settings.timing()
+  crew = @settings.crew()
   if @blocks.is_empty() { fail Mistake.no_scenes }
 
   for _, edit row in @rows { row.cut_off() }

@@ -1,10 +1,12 @@
-import ./show { Appearance, Dresser, Scene }
+import unicode
+import ./dressers
+import ./show { Appearance, Crew, Dresser, Scene, Timing }
 
-const settings = "packs: 2\nchange: 1m\ncross: 45s\n"
+const preamble = "packs: 2\nchange: 1m\ncross: 45s\n"
 
 // What's wrong with a chart that has these lines after its three settings.
 fn mistake_in(lines: Str) -> Text {
-  _ = parse(settings + lines) catch mistake { return mistake.message() }
+  _ = parse(preamble + lines) catch mistake { return mistake.message() }
   "nothing"
 }
 
@@ -17,7 +19,7 @@ test "settings come in any order and case, among comments, from any editor" {
 
 test "each scene starts as the last one ends, even in a new block" {
   show = parse(
-    settings + """
+    preamble + """
       Scene | Act 1 8m |Inn 30s|
       Ada   |          |       |
             | 港 1h |
@@ -36,7 +38,7 @@ test "no setting has a default" {
   expect parse("packs: 1\ncross: 1m") fails :missing_setting(:change)
   expect parse("packs: 1\nchange: 1m") fails :missing_setting(:cross)
   expect parse("cross: 1m", packs: 0) fails :missing_setting(:change)
-  expect parse(settings) fails :no_scenes
+  expect parse(preamble) fails :no_scenes
 }
 
 test "mistakes in settings" {
@@ -63,7 +65,7 @@ test "a length with a space in it isn't cut down to its last part" {
 // None if the heading is refused.
 fn scene_of(heading: Str) -> Scene? {
   blank = " ".repeat(unicode.display_width(heading))
-  show = parse(settings + "|{heading}|\nAda|{blank}|") catch _ { return none }
+  show = parse(preamble + "|{heading}|\nAda|{blank}|") catch _ { return none }
   show.blocks[0].scenes[0]
 }
 
@@ -153,7 +155,7 @@ test "text that can't be lined up or printed is refused" {
   expect parse([0xff]) fails :at_line(1, :not_utf8)
 }
 
-fn bars_of(lines: Str) -> List<Appearance> { parse(settings + lines).actors[0].appearances }
+fn bars_of(lines: Str) -> List<Appearance> { parse(preamble + lines).actors[0].appearances }
 
 fn times_of(lines: Str) -> List<(Int, Int)> {
   bars_of(lines).map(bar => (Int(bar.enters), Int(bar.exits)))
@@ -210,16 +212,16 @@ test "mistakes in actors' rows" {
   expect parse("|A 4m|\nAda|=L  |\nada|  =L|") fails :at_line(3, :repeated_actor("ada"))
   expect parse("|A 4m|B 4m|\nAda|=L  |") fails :at_line(2, :wrong_cell_count(1, 2))
   expect parse("| Inn 1s |\nAda|=L =L   |") fails :at_line(2, :bad_bar(_, _, :too_close))
-  expect parse(settings + "|A 4m|") fails :no_actors
+  expect parse(preamble + "|A 4m|") fails :no_actors
 }
 
 test "a name that begins with # and a digit isn't a comment" {
-  show = parse(settings + "|A 4m|\n## Ada|=L  |\n#2 Sailor|=L  |\n####")
+  show = parse(preamble + "|A 4m|\n## Ada|=L  |\n#2 Sailor|=L  |\n####")
   expect show.actors.map(actor => actor.name) == ["#2 Sailor"]
 }
 
 fn cast_size(in_one_block: Str, in_the_next: Str) -> Int {
-  parse(settings + "|A 4m|\n{in_one_block}|=L  |\n|B 4m|\n{in_the_next}|=L  |").actors.size
+  parse(preamble + "|A 4m|\n{in_one_block}|=L  |\n|B 4m|\n{in_the_next}|=L  |").actors.size
 }
 
 table Blank | typed: Str {
@@ -244,11 +246,11 @@ test "names that read the same are one actor" (first: Blank, more: [Blank], mark
 
   other = each("ZoëAnn", "Zoe Ann", "Zoë Ann 2", "Zoë A nn")
   expect cast_size(other, name) fails :at_line(7, :not_in_cast(_))
-  expect parse(settings + "|A 4m|\n{other}|=L  |\n{name}|=L  |").actors.size == 2
+  expect parse(preamble + "|A 4m|\n{other}|=L  |\n{name}|=L  |").actors.size == 2
 }
 
 test "a row of headings is known in the same way as a name" {
-  show = parse(settings + "|A 4m|\nAda|=L  |\n\u{feff}{each("", "SCENE ")}|B 4m|\nAda|    |")
+  show = parse(preamble + "|A 4m|\nAda|=L  |\n\u{feff}{each("", "SCENE ")}|B 4m|\nAda|    |")
   expect show.blocks.size == 2
 }
 
@@ -262,7 +264,7 @@ const line_ends: [Str] = ["\n", "\r\n", "\r", "\u{b}", "\u{c}", "\u{85}", "\u{20
 test "however a line ends, the next row is read or the chart is refused" {
   above = each("", "#", "# A\tnote", "## A note", "## Cy|=L  |", "##Cy|=L  |", "Ada|=L  |")
   end = each(line_ends)
-  found = parse("{settings}|A 4m|\nEve|=L  |\n{above}{end}Ben|=L  |") catch _ {
+  found = parse("{preamble}|A 4m|\nEve|=L  |\n{above}{end}Ben|=L  |") catch _ {
     expect not end.has('\n')
     return
   }
@@ -290,13 +292,13 @@ test "the first block's rows are the cast" (first: List<DrawnRow>, later: List<L
   for at, rows in blocks {
     text.add("|{"Act {at} 4m".pad_end(12)}|\n")
     if at > 0 and rows.is_empty() {
-      mistakes.push("line {(settings + text).count("\n")}: these headings have no rows")
+      mistakes.push("line {(preamble + text).count("\n")}: these headings have no rows")
     }
 
     for row in rows {
       text.add("{row.label()}|{(if row.is_blank { "" } else { "=L" }).pad_end(12)}|\n")
       if not cast.any(member => member.name == row.name) {
-        line = (settings + text).count("\n")
+        line = (preamble + text).count("\n")
         mistakes.push("line {line}: {row.label()} has no row under the first headings")
       }
     }
@@ -305,10 +307,10 @@ test "the first block's rows are the cast" (first: List<DrawnRow>, later: List<L
   if mistakes.first() is some(mistake) {
     expect mistake_in(text).starts_with(mistake)
   } else if cast.is_empty() {
-    expect parse(settings + text) fails :no_actors
+    expect parse(preamble + text) fails :no_actors
   } else {
     onstage = blocks.flat_map(rows => rows.filter(row => not row.is_blank))
-    expect parse(settings + text).actors.map(actor => (actor.name, actor.appearances.size))
+    expect parse(preamble + text).actors.map(actor => (actor.name, actor.appearances.size))
       == cast.map(member => (member.label(), onstage.count(row => row.name == member.name)))
   }
 }
@@ -342,7 +344,7 @@ test "if a bar runs on under a misspelled name, the name is the mistake" {
   expect parse("|A 4m|\nAda|  ==|\n|B 4m|\nAdah|=L  |") fails :at_line(4, :not_in_cast("Adah"))
 }
 
-fn crew_in(lines: Str) -> Crew? { parse("{settings}{lines}\n|A 4m|\nNone|=L  |").crew }
+fn crew_in(lines: Str) -> Crew? { parse("{preamble}{lines}\n|A 4m|\nNone|=L  |").crew }
 
 test "dressers keep their order and spelling, and a wing may have none" {
   expect crew_in("") is none
@@ -388,7 +390,7 @@ test "a dresser with an actor's name is reported at the later line" {
 }
 
 fn dresser_in(lines: Str, typed: Str) -> Dresser? {
-  dressers.find(parse("{settings}{lines}\n|A 4m|\nAda|=L  |"), typed)
+  dressers.find(parse("{preamble}{lines}\n|A 4m|\nAda|=L  |"), typed)
 }
 
 test "a dresser is found however the name is typed, and keeps the crew line's spelling" {
@@ -513,13 +515,13 @@ test "no row of headings is played twice, and every other is played" (
     }
   }
 
-  expect parse(settings + text).blocks.map(block => block.scenes.size)
+  expect parse(preamble + text).blocks.map(block => block.scenes.size)
     == rows.map(((scenes, _)) => scenes.size)
 }
 
 test "a scene may recur within a row, or in rows that differ in some other way" {
   row = each("|B 4m|A 4m|", "|A 4m|A 4m|", "|A 4m|B 5m|", "|A 4m|C 4m|")
-  show = parse(settings + "|A 4m|B 4m|\nAda|    |    |\n{row}\nAda|    |    |\n|A 4m|\nAda|    |")
+  show = parse(preamble + "|A 4m|B 4m|\nAda|    |    |\n{row}\nAda|    |    |\n|A 4m|\nAda|    |")
   expect show.blocks.size == 3
 }
 
@@ -537,7 +539,7 @@ test "later headings add time to the show only if they have a row" (blocks: List
   var text = "|A 4m|\nAda|    |\n", bare_lines = List<Int>()
   for at, block in blocks {
     text.add("|{"Act {at} 4m".pad_end(12)}|\n")
-    if block.row is none { bare_lines.push((settings + text).count("\n")) }
+    if block.row is none { bare_lines.push((preamble + text).count("\n")) }
     for filler in block.fillers { text.add(filler_text(filler)) }
     if block.row is some(row) {
       text.add("Ada|{(if row == :blank { "" } else { "=L" }).pad_end(12)}|\n")
@@ -547,7 +549,7 @@ test "later headings add time to the show only if they have a row" (blocks: List
   if bare_lines.first() is some(line) {
     expect mistake_in(text).starts_with("line {line}: these headings have no rows")
   } else {
-    expect parse(settings + text).blocks.last()?.scenes[0].ends == 240 * (1 + blocks.size)
+    expect parse(preamble + text).blocks.last()?.scenes[0].ends == 240 * (1 + blocks.size)
   }
 }
 
@@ -583,19 +585,19 @@ test "a row that begins with # is left out only by ##, and kept only by a digit"
   row = before.map(blank => blank.typed).join("") + "{hashes}{rest.typed}|=L  |"
   lines = "|A 4m|\nEve|=L  |\n{row}{after.map(blank => blank.typed).join("")}{each("", "\r")}\n"
   if hashes != "#" {
-    expect parse(settings + lines) == parse(settings + "|A 4m|\nEve|=L  |")
+    expect parse(preamble + lines) == parse(preamble + "|A 4m|\nEve|=L  |")
   } else if rest is not :number | :wide_number {
     expect mistake_in(lines).starts_with("line 6: write ## to leave this row out")
   } else if after.all(blank => blank == :space) {
-    expect parse(settings + lines).actors.map(actor => actor.name) == ["Eve", "#{rest.typed}"]
+    expect parse(preamble + lines).actors.map(actor => actor.name) == ["Eve", "#{rest.typed}"]
   } else {
-    expect parse(settings + lines) fails :at_line(6, :unclosed_row)
+    expect parse(preamble + lines) fails :at_line(6, :unclosed_row)
   }
 }
 
 test "a row that begins with # needn't be readable to be left out, or refused" {
   rest = each(concat(["Ada\t|=x|"]), concat([" Zo", [0xeb], "|=L  |\t"]), concat([" |"]))
-  above = settings + "|A 4m|\nEve|=L  |\n"
+  above = preamble + "|A 4m|\nEve|=L  |\n"
   expect parse(concat([above, "\t##", rest])) == parse(above)
   expect parse(concat([above, "\t#", rest])) fails :at_line(6, :doubtful_row)
 }
