@@ -33,6 +33,7 @@ pub fn Row.read_cell(edit self, line: Int, scene: Scene, text: Str) {
       continue
     }
 
+    // No more can be drawn after a bar that was cut off.
     if @missing_exit() is some(mistake) { fail mistake }
 
     column = scene.first_column + offset
@@ -76,13 +77,15 @@ pub fn Row.cut_off(edit self) {
   if edit @open is some(bar) { bar.is_cut_off = true }
 }
 
+// A bar that's open but hasn't been cut off may still get its exit letter in a later cell.
 pub fn Row.missing_exit(self) -> Mistake? {
   bar = try @open
   if bar.is_cut_off { @mistake(bar.last_seen, :no_exit) } else { none }
 }
 
-pub fn Row.finish(self) -> Actor {
-  if @open is some(bar) { fail @mistake(bar.last_seen, :no_exit) }
+pub fn Row.actor(self) -> Actor {
+  require @open is none
+
   Actor { name: @name, appearances: @appearances }
 }
 
