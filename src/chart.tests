@@ -1,6 +1,7 @@
 import unicode
 import ./dressers
-import ./show { Appearance, Crew, Dresser, Scene, Timing }
+import ./reading { Blank, Unseen }
+import ./show { Appearance, Crew, Dresser, Timing }
 
 const preamble = "packs: 2\nchange: 1m\ncross: 45s\n"
 
@@ -17,22 +18,6 @@ test "settings come in any order and case, among comments, from any editor" {
   expect show.packs == 3 and show.timing == Timing { change: 60, cross: 45 }
 }
 
-test "each scene starts as the last one ends, even in a new block" {
-  show = parse(
-    preamble + """
-      Scene | Act 1 8m |Inn 30s|
-      Ada   |          |       |
-            | 港 1h |
-      Ada   |======L|
-      """
-  )
-
-  scenes = show.blocks.flat_map(block => block.scenes)
-  expect scenes.map(scene => scene.name) == ["Act 1", "Inn", "港"]
-  expect scenes.map(scene => (scene.starts, scene.ends)) == [(0, 480), (480, 510), (510, 4110)]
-  expect scenes.map(scene => (scene.first_column, scene.width)) == [(0, 10), (10, 7), (17, 7)]
-}
-
 test "no setting has a default" {
   expect parse("") fails :missing_setting(:packs)
   expect parse("packs: 1\ncross: 1m") fails :missing_setting(:change)
@@ -46,107 +31,6 @@ test "mistakes in settings" {
   expect parse("\nchange: 90") fails :at_line(2, :bad_setting(:change))
   expect parse(each("mics: 3", "Ada ===L")) fails :at_line(1, :unknown_line)
   expect mistake_in("packs: 3") == `line 4: "packs" was already given`
-}
-
-test "mistakes in headings" {
-  heading = each("", "Inn", "6m", "Inn 0s", "Inn 19:30")
-  expect mistake_in("| {heading} |")
-    == "line 4: \"{heading}\" should be a scene's name and length, as in \"Inn 6m30s\""
-  expect parse(each("|", "| Inn 6m")) fails :at_line(1, :unclosed_row)
-  expect parse("| A 4294967295s | B 1s |") fails :at_line(1, :show_too_long)
-}
-
-test "a length with a space in it isn't cut down to its last part" {
-  expect mistake_in("| Harbor 8m 30s |\nAda|==L            |")
-    == `line 4: "Harbor 8m 30s" seems to have two lengths: join them, as in "Inn 6m30s", `
-      + "or put a colon after the name"
-}
-
-// None if the heading is refused.
-fn scene_of(heading: Str) -> Scene? {
-  blank = " ".repeat(unicode.display_width(heading))
-  show = parse(preamble + "|{heading}|\nAda|{blank}|") catch _ { return none }
-  show.blocks[0].scenes[0]
-}
-
-test "a scene gets all the time in its heading, or is refused" (hours: u8, minutes: u8, rest: u8) {
-  (h, m) = each(("h", "m"), ("H", "M"), ("hr", "min"), (" hrs", " mins"), (" hours", " minutes"))
-  gap = each("", " ", "  ", ", ")
-  (written, total) = each(
-    ("{minutes}{m}{gap}{rest}s", Int(minutes) * 60 + rest),
-    ("{hours}{h}{gap}{minutes}m", Int(hours) * 3600 + Int(minutes) * 60),
-    ("{hours}{h}{gap}{minutes}m{rest}s", Int(hours) * 3600 + Int(minutes) * 60 + rest),
-    ("{hours}h{minutes}{m}{gap}{rest}s", Int(hours) * 3600 + Int(minutes) * 60 + rest),
-  )
-
-  found = scene_of("Act 2 {written}").map(scene => (scene.name, Int(scene.ends)))
-  if h == "h" and gap == "" and total > 0 {
-    expect found == ("Act 2", total)
-  } else {
-    expect found is none
-  }
-}
-
-test "a scene's name may end in a colon, or in anything that isn't a length" {
-  name = each("Act 2", "Scene 3a", "The 1920s:", "Sam", "Final hour", "Noah", "Ballroom 3m:")
-  expect scene_of("{name} {each("45s", "8m", "1h5m")}")?.name == name
-  expect scene_of("The 100m: 8m")?.name == "The 100m:"
-  expect scene_of(each("The 1920s 8m", "The 100m 8m")) is none
-}
-
-const unit_names: [Str] = [
-  "h", "hr", "hrs", "hour", "hours", "m", "min", "mins", "minute", "minutes", "s",
-]
-
-// None of these begins with a letter or a digit.
-table Remark | typed: Str {
-  period     | "."
-  hash       | " # was"
-  plus       | "+"
-  word       | " and"
-  number     | " 2"
-  colon      | ": then"
-  bracket    | ")"
-  no_break   | "\u{a0}"
-  zero_width | "\u{200b}"
-}
-
-test "a length anywhere in a scene's name needs a colon after the name" (
-  number: u8,
-  gap: [Blank],
-  marks: [Unseen],
-  is_in_capitals: Bool,
-  remarks: [Remark],
-) {
-  unit = each(unit_names)
-  letters = (if is_in_capitals { unit.upper_ascii() } else { unit }).chars.map(char => "{char}")
-  unseen = marks.map(mark => mark.typed).join("")
-  name = each("", "Inn ", "Act 2 (")
-    + "{number}{unseen}"
-    + gap.map(blank => blank.typed).join("")
-    + letters.join(unseen)
-    + remarks.map(remark => remark.typed).join("")
-  (length, seconds) = each(("30s", 30), ("1h5m", 3900))
-
-  expect mistake_in("|{name} {length}|").contains("seems to have two lengths")
-  expect scene_of("{name}:{unseen} {length}")?.ends == seconds
-}
-
-test "a unit that's part of a longer word, or has no digit before it, isn't a length" {
-  unit = each(unit_names)
-  name = each(
-    "Act 1 {unit}2",
-    "Act 1{unit}x",
-    "Act 1 {unit}\u{e9}",
-    "Act 1 {unit}\u{200b}x",
-    "Act 1 x{unit}",
-    "Act 1 {unit}\u{307}",
-    "Act 1'{unit}",
-    "Act 1, {unit}",
-    "Act {unit} 1",
-  )
-
-  expect scene_of("{name} 5m").map(scene => (scene.name, Int(scene.ends))) == (name, 300)
 }
 
 test "text that can't be lined up or printed is refused" {
@@ -222,20 +106,6 @@ test "a name that begins with # and a digit isn't a comment" {
 
 fn cast_size(in_one_block: Str, in_the_next: Str) -> Int {
   parse(preamble + "|A 4m|\n{in_one_block}|=L  |\n|B 4m|\n{in_the_next}|=L  |").actors.size
-}
-
-table Blank | typed: Str {
-  space     | " "
-  no_break  | "\u{a0}"
-  thin      | "\u{2009}"
-  wide      | "\u{3000}"
-}
-
-table Unseen | typed: Str {
-  zero_width | "\u{200b}"
-  joiner     | "\u{2060}"
-  soft_break | "\u{ad}"
-  file_mark  | "\u{feff}"
 }
 
 test "names that read the same are one actor" (first: Blank, more: [Blank], marks: [Unseen]) {
@@ -477,91 +347,6 @@ test "a bad name is reported only if its line has no other mistake" {
   )
 
   expect mistake_in("|A 4m|\n#2 Sailor|=L  |\nleft crew: {names}") == "line 6: {message}"
-}
-
-// There are few of these, so that rows of them are often alike.
-type DrawnScene { is_inn: Bool, is_long: Bool }
-type DrawnHeadings = List<DrawnScene> where 1 <= it.size <= 3
-type Typist = plain | loud | roomy
-
-fn DrawnScene.heading(self, typist: Typist) -> Text {
-  place = if @is_inn { "Inn" } else { "Mill" }
-  minutes = if @is_long { 2 } else { 1 }
-  match typist {
-    :plain => "Zoë's {place} {minutes}m"
-    :loud => "ZOE\u{308}'S {place.upper_ascii()} {minutes * 60}s"
-    :roomy => "  Zo\u{200b}ë's\u{a0} {place}   0h{minutes}m0s   "
-  }
-}
-
-test "no row of headings is played twice, and every other is played" (
-  first: (DrawnHeadings, Typist),
-  later: List<(DrawnHeadings, Typist)>,
-) {
-  rows = [first] + later
-  var text = ""
-  for (scenes, typist) in rows {
-    headings = scenes.map(scene => scene.heading(typist))
-    cells = headings.map(heading => " ".repeat(unicode.display_width(heading)))
-    text.add("{if typist == :loud { "SCENE" } else { "" }}|{headings.join("|")}|\n")
-    text.add("Ada|{cells.join("|")}|\n")
-  }
-
-  for at, (scenes, _) in rows {
-    if rows[..at].find_where(((above, _)) => above == scenes) is some(earlier) {
-      expect mistake_in(text)
-        .starts_with("line {4 + 2 * at}: these headings repeat line {4 + 2 * earlier}:")
-      return
-    }
-  }
-
-  expect parse(preamble + text).blocks.map(block => block.scenes.size)
-    == rows.map(((scenes, _)) => scenes.size)
-}
-
-test "a scene may recur within a row, or in rows that differ in some other way" {
-  row = each("|B 4m|A 4m|", "|A 4m|A 4m|", "|A 4m|B 5m|", "|A 4m|C 4m|")
-  show = parse(preamble + "|A 4m|B 4m|\nAda|    |    |\n{row}\nAda|    |    |\n|A 4m|\nAda|    |")
-  expect show.blocks.size == 3
-}
-
-type Filler = empty | comment | left_out_row
-type LaterBlock { fillers: List<Filler>, row: RowKind? }
-type RowKind = blank | onstage
-
-table filler_text(filler: Filler) -> Str {
-  :empty        => "\n"
-  :comment      => "# Act Two\n"
-  :left_out_row => "## Ada|=L          |\n"
-}
-
-test "later headings add time to the show only if they have a row" (blocks: List<LaterBlock>) {
-  var text = "|A 4m|\nAda|    |\n", bare_lines = List<Int>()
-  for at, block in blocks {
-    text.add("|{"Act {at} 4m".pad_end(12)}|\n")
-    if block.row is none { bare_lines.push((preamble + text).count("\n")) }
-    for filler in block.fillers { text.add(filler_text(filler)) }
-    if block.row is some(row) {
-      text.add("Ada|{(if row == :blank { "" } else { "=L" }).pad_end(12)}|\n")
-    }
-  }
-
-  if bare_lines.first() is some(line) {
-    expect mistake_in(text).starts_with("line {line}: these headings have no rows")
-  } else {
-    expect parse(preamble + text).blocks.last()?.scenes[0].ends == 240 * (1 + blocks.size)
-  }
-}
-
-test "headings with no rows are reported ahead of a mistake that's further down, or on no line" {
-  below = each("", "left crew: Jo", "|C|", "|A 4m|", "|B 4m|", "|C 4m|\nAdah|=L  |")
-  expect mistake_in("|A 4m|\n{each("Ada|=L  |", "")}\n|B 4m|\n{below}")
-    .starts_with("line 6: these headings have no rows")
-}
-
-test "headings aren't blamed for a row that can't be read" {
-  row = each("Adah|=L  |", "Ada|=L  ", "Ada\t|=L  |", "Ada =L")
-  expect mistake_in("|A 4m|\nAda|=L  |\n|B 4m|\n{row}").starts_with("line 7: ")
 }
 
 table AfterHash | typed: Str {
