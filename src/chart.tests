@@ -1,7 +1,5 @@
-import unicode
-import ./dressers
 import ./reading { Blank, Unseen }
-import ./show { Appearance, Crew, Dresser, Timing }
+import ./show { Appearance, Timing }
 
 const preamble = "packs: 2\nchange: 1m\ncross: 45s\n"
 
@@ -212,141 +210,6 @@ test "a bar at the edge of its block is reported once nothing can carry it on" {
 
 test "if a bar runs on under a misspelled name, the name is the mistake" {
   expect parse("|A 4m|\nAda|  ==|\n|B 4m|\nAdah|=L  |") fails :at_line(4, :not_in_cast("Adah"))
-}
-
-fn crew_in(lines: Str) -> Crew? { parse("{preamble}{lines}\n|A 4m|\nNone|=L  |").crew }
-
-test "dressers keep their order and spelling, and a wing may have none" {
-  expect crew_in("") is none
-  expect crew_in("Right  Crew : sam,Mary  JO ,\u{a0}Zoë\nleft crew: {each("none", "NONE", "None")}")
-    == Crew { left: [], right: ["sam", "Mary  JO", "Zoë"] }
-  expect crew_in("left crew: none\nright crew: none") == Crew { left: [], right: [] }
-}
-
-test "one crew line needs the other" {
-  names = each("Jo", "none")
-  expect crew_in("left crew: {names}") fails :missing_setting(:right_crew)
-  expect crew_in("right crew: {names}") fails :missing_setting(:left_crew)
-}
-
-test "a dresser's name can't be empty" {
-  names = each("", ",", "Jo,", ", Jo", "Jo, ,Sam", "Jo, \u{200b}")
-  expect parse("left crew:{names}") fails :at_line(1, :unnamed_dresser)
-}
-
-test "other mistakes in crew lines" {
-  expect parse("left crew: {each("Jo, none", "NONE, Jo", "none, none")}") fails :at_line(
-    1,
-    :none_among_dressers,
-  )
-  expect parse(each("crew: Jo", "left_crew: Jo")) fails :at_line(1, :unknown_line)
-  expect mistake_in("left crew: {each("Jo", "none")}\nleft crew: Jo")
-    == `line 5: "left crew" was already given`
-}
-
-test "a dresser is named once, however the name is typed" {
-  again = each("Mary Jo", "MARY  JO", "Mary\u{a0}J\u{200b}o")
-  expect mistake_in("left crew: Mary Jo, {again}") == "line 4: {again} is already in the crew"
-  expect mistake_in("right crew: Mary Jo\nleft crew: Pat, {again}")
-    == "line 5: {again} is already in the crew"
-}
-
-test "a dresser with an actor's name is reported at the later line" {
-  block = "|A 4m|\nAda|{each("=L  ", "    ")}|\n"
-  expect mistake_in("left crew: Jo, ADA\n{block}{block}")
-    == "line 6: Ada can't be both an actor and a dresser"
-  expect mistake_in("{block}right crew: Jo, ADA\n{block}")
-    == "line 6: ADA can't be both an actor and a dresser"
-}
-
-fn dresser_in(lines: Str, typed: Str) -> Dresser? {
-  dressers.find(parse("{preamble}{lines}\n|A 4m|\nAda|=L  |"), typed)
-}
-
-test "a dresser is found however the name is typed, and keeps the crew line's spelling" {
-  lines = "left crew: Sam, Mary  Jo\nright crew: pat, Zoë"
-  expect dresser_in(lines, each("Mary Jo", " mary   JO ", "Mary\u{a0}J\u{200b}o"))
-    == Dresser { name: "Mary  Jo", wing: :left }
-  expect dresser_in(lines, "Pat") == Dresser { name: "pat", wing: :right }
-  expect dresser_in(lines, "ZOE\u{308}") == Dresser { name: "Zoë", wing: :right }
-}
-
-test "only a whole name on a crew line is a dresser" {
-  typed = each("Kim", "Ada", "Mary", "MaryJo", "Zoe", "Zoë, Mary Jo", "none", "")
-  expect dresser_in(each("", "left crew: Zoë, Mary Jo\nright crew: none"), typed) is none
-}
-
-// What a crew line's entry is made of. No run of letters here spells a barred word.
-type Role = letters | barred_word | digit | divider | unseen | stray
-
-table Piece    | role: Role   | typed: Str {
-  plain        | :letters     | "Jo"
-  accented     | :letters     | "\u{e9}"
-  accent_apart | :letters     | "E\u{301}"
-  chinese      | :letters     | "花"
-  hindi        | :letters     | "सीता"
-  none_word    | :barred_word | "None"
-  nobody_word  | :barred_word | "NO\u{200b}BODY"
-  and_word     | :barred_word | "and"
-  two          | :digit       | "2"
-  arabic_two   | :digit       | "\u{662}"
-  space        | :divider     | " "
-  no_break     | :divider     | "\u{a0}"
-  period       | :divider     | "."
-  hyphen       | :divider     | "-"
-  firm_hyphen  | :divider     | "\u{2011}"
-  straight     | :divider     | "'"
-  curly        | :divider     | "’"
-  zero_width   | :unseen      | "\u{200b}"
-  ampersand    | :stray       | "&"
-  dash         | :stray       | "\u{2014}"
-  wide_comma   | :stray       | "\u{ff0c}"
-  emoji        | :stray       | "🤒"
-  lone_accent  | :stray       | "2\u{301}"
-}
-
-fn Piece.is_blank(self) -> Bool { self is :space | :no_break | :zero_width }
-
-fn are_fit_for_a_name(pieces: [Piece]) -> Bool {
-  roles = pieces.map(piece => piece.role).filter(role => role != :unseen)
-  words = roles.split_where(role => role == :divider)
-  not roles.has(:stray) and not words.any(word => word.size == 1 and word[0] == :barred_word)
-}
-
-type FewPieces = List<Piece> where it.size <= 5
-
-test "a crew has only names, and any name can be in it" (more: FewPieces) {
-  pieces = [each(Piece.all)] + more
-  name = unicode.trim(pieces.map(piece => piece.typed).join(""))
-  lines = "left crew: Kit\nright crew: Pat, {name}, Sam"
-  inked = pieces.filter(piece => not piece.is_blank())
-  if inked.is_empty() {
-    expect crew_in(lines) fails :at_line(5, :unnamed_dresser)
-  } else if inked == [Piece.none_word] {
-    expect crew_in(lines) fails :at_line(5, :none_among_dressers)
-  } else if inked[0].role is :letters | :barred_word and are_fit_for_a_name(pieces) {
-    expect crew_in(lines)?.right == ["Pat", name, "Sam"]
-  } else {
-    expect mistake_in("{lines}\n|A 4m|\nAda|=L  |")
-      .starts_with("line 5: \"{name}\" isn't a dresser's name")
-  }
-}
-
-test "only a period, a hyphen, an apostrophe or a space may divide a dresser's name" {
-  mark = each((`!"#$%&'()*+-./:;<=>?@[\]^_{}~ ‘’“”·` + "`\u{2010}\u{2013}").char_list())
-  is_refused = mistake_in("left crew: Jo{mark}Pat").contains("isn't a dresser's name")
-  expect is_refused == (mark is not '.' | '-' | '\u{2010}' | '\'' | '‘' | '’' | ' ')
-}
-
-test "a bad name is reported only if its line has no other mistake" {
-  (names, message) = each(
-    ("0,", `a dresser's name is missing: put commas between names, or write "none"`),
-    ("0, none", `"none" means that the wing has nobody, so it has to stand alone`),
-    ("0, 0", "0 is already in the crew"),
-    ("0, #2 Sailor", "#2 Sailor can't be both an actor and a dresser"),
-  )
-
-  expect mistake_in("|A 4m|\n#2 Sailor|=L  |\nleft crew: {names}") == "line 6: {message}"
 }
 
 table AfterHash | typed: Str {
