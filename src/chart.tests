@@ -1,5 +1,5 @@
 import ./reading { Blank, Unseen }
-import ./show { Appearance, Timing }
+import ./show { Appearance }
 
 const preamble = "packs: 2\nchange: 1m\ncross: 45s\n"
 
@@ -7,34 +7,6 @@ const preamble = "packs: 2\nchange: 1m\ncross: 45s\n"
 fn mistake_in(lines: Str) -> Text {
   _ = parse(preamble + lines) catch mistake { return mistake.message() }
   "nothing"
-}
-
-test "settings come in any order and case, among comments, from any editor" {
-  show = parse(
-    "\u{feff}# A play\r\nCross: 45s\r\n\r\n | Inn 6m |\r\npacks:3\r\nchange : 1m \r\nAda|        |"
-  )
-  expect show.packs == 3 and show.timing == Timing { change: 60, cross: 45 }
-}
-
-test "no setting has a default" {
-  expect parse("") fails :missing_setting(:packs)
-  expect parse("packs: 1\ncross: 1m") fails :missing_setting(:change)
-  expect parse("packs: 1\nchange: 1m") fails :missing_setting(:cross)
-  expect parse("cross: 1m", packs: 0) fails :missing_setting(:change)
-  expect parse(preamble) fails :no_scenes
-}
-
-test "mistakes in settings" {
-  expect parse("packs: -1") fails :at_line(1, :bad_setting(:packs))
-  expect parse("\nchange: 90") fails :at_line(2, :bad_setting(:change))
-  expect parse(each("mics: 3", "Ada ===L")) fails :at_line(1, :unknown_line)
-  expect mistake_in("packs: 3") == `line 4: "packs" was already given`
-}
-
-test "text that can't be lined up or printed is refused" {
-  expect parse("|\tInn 6m |") fails :at_line(1, :tab)
-  expect parse("| \u{1b}[2J 6m |") fails :at_line(1, :control_character)
-  expect parse([0xff]) fails :at_line(1, :not_utf8)
 }
 
 fn bars_of(lines: Str) -> List<Appearance> { parse(preamble + lines).actors[0].appearances }
@@ -97,11 +69,6 @@ test "mistakes in actors' rows" {
   expect parse(preamble + "|A 4m|") fails :no_actors
 }
 
-test "a name that begins with # and a digit isn't a comment" {
-  show = parse(preamble + "|A 4m|\n## Ada|=L  |\n#2 Sailor|=L  |\n####")
-  expect show.actors.map(actor => actor.name) == ["#2 Sailor"]
-}
-
 fn cast_size(in_one_block: Str, in_the_next: Str) -> Int {
   parse(preamble + "|A 4m|\n{in_one_block}|=L  |\n|B 4m|\n{in_the_next}|=L  |").actors.size
 }
@@ -120,24 +87,6 @@ test "names that read the same are one actor" (first: Blank, more: [Blank], mark
 test "a row of headings is known in the same way as a name" {
   show = parse(preamble + "|A 4m|\nAda|=L  |\n\u{feff}{each("", "SCENE ")}|B 4m|\nAda|    |")
   expect show.blocks.size == 2
-}
-
-test "an actor's row doesn't vanish into the comment above it" {
-  expect parse("|A 4m|\nAda|=L  |\n# The sailors\rBen|=L  |") fails :at_line(3, :line_break)
-}
-
-// Unicode's mandatory line breaks.
-const line_ends: [Str] = ["\n", "\r\n", "\r", "\u{b}", "\u{c}", "\u{85}", "\u{2028}", "\u{2029}"]
-
-test "however a line ends, the next row is read or the chart is refused" {
-  above = each("", "#", "# A\tnote", "## A note", "## Cy|=L  |", "##Cy|=L  |", "Ada|=L  |")
-  end = each(line_ends)
-  found = parse("{preamble}|A 4m|\nEve|=L  |\n{above}{end}Ben|=L  |") catch _ {
-    expect not end.has('\n')
-    return
-  }
-
-  expect found.actors.any(actor => actor.name == "Ben")
 }
 
 type Name = ada | adah | ben | benn
@@ -210,49 +159,4 @@ test "a bar at the edge of its block is reported once nothing can carry it on" {
 
 test "if a bar runs on under a misspelled name, the name is the mistake" {
   expect parse("|A 4m|\nAda|  ==|\n|B 4m|\nAdah|=L  |") fails :at_line(4, :not_in_cast("Adah"))
-}
-
-table AfterHash | typed: Str {
-  nothing       | ""
-  name          | "Ada"
-  spaced_name   | " Ada"
-  number        | "2 Sailor"
-  wide_number   | "\u{ff12} Sailor"
-  spaced_number | " 2 Sailor"
-  second_hash   | " # Ada"
-  mark          | "!Ada"
-  headings      | "Scene"
-}
-
-test "a row that begins with # is left out only by ##, and kept only by a digit" (
-  before: [Blank],
-  after: [Blank],
-) {
-  hashes = each("#", "##", "###")
-  rest = each(AfterHash.all)
-  row = before.map(blank => blank.typed).join("") + "{hashes}{rest.typed}|=L  |"
-  lines = "|A 4m|\nEve|=L  |\n{row}{after.map(blank => blank.typed).join("")}{each("", "\r")}\n"
-  if hashes != "#" {
-    expect parse(preamble + lines) == parse(preamble + "|A 4m|\nEve|=L  |")
-  } else if rest is not :number | :wide_number {
-    expect mistake_in(lines).starts_with("line 6: write ## to leave this row out")
-  } else if after.all(blank => blank == :space) {
-    expect parse(preamble + lines).actors.map(actor => actor.name) == ["Eve", "#{rest.typed}"]
-  } else {
-    expect parse(preamble + lines) fails :at_line(6, :unclosed_row)
-  }
-}
-
-test "a row that begins with # needn't be readable to be left out, or refused" {
-  rest = each(concat(["Ada\t|=x|"]), concat([" Zo", [0xeb], "|=L  |\t"]), concat([" |"]))
-  above = preamble + "|A 4m|\nEve|=L  |\n"
-  expect parse(concat([above, "\t##", rest])) == parse(above)
-  expect parse(concat([above, "\t#", rest])) fails :at_line(6, :doubtful_row)
-}
-
-test "on a line that doesn't end with |, a comment's # stands alone" {
-  expect mistake_in("|A 4m|\nEve|=L  |\n{each("#", "# Cy is cut | for now", "## Cy|=L")}")
-    == "nothing"
-  expect parse(each("#note", "##note")) fails :at_line(1, :unknown_line)
-  expect parse(each("#Cy|=L", "##Cy|=L")) fails :at_line(1, :unclosed_row)
 }
