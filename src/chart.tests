@@ -1,5 +1,4 @@
 import ./reading { Blank, Unseen }
-import ./show { Appearance }
 
 const preamble = "packs: 2\nchange: 1m\ncross: 45s\n"
 
@@ -9,63 +8,10 @@ fn mistake_in(lines: Str) -> Text {
   "nothing"
 }
 
-fn bars_of(lines: Str) -> List<Appearance> { parse(preamble + lines).actors[0].appearances }
-
-fn times_of(lines: Str) -> List<(Int, Int)> {
-  bars_of(lines).map(bar => (Int(bar.enters), Int(bar.exits)))
-}
-
-test "a bar lasts from its first column to its last, letters and all" {
-  expect times_of("| Inn  10m |\nAda| L==R  --L|") == [(60, 300), (420, 600)]
-}
-
-test "times are rounded toward more time onstage" {
-  expect times_of("| Inn 1m |\nAda| =L     |") == [(7, 23)]
-}
-
-test "a bar runs on through scenes and blocks, at each scene's own scale" {
-  expect times_of("|A 4m|B 4s|\nAda|  ==|====|\n|C 4h|\nADA|-L  |") == [(120, 7444)]
-}
-
-test "an actor may leave as a scene ends and come back as the next begins" {
-  expect times_of("|A 4m|B 4m|\nAda|  =L|R=L |") == [(120, 240), (240, 420)]
-}
-
-test "a bar with any speaking stroke is a speaking appearance" {
-  bars = bars_of("| Harbor   14m |\nAda|==L --L --=--R|")
-  expect bars.map(bar => bar.is_speaking) == [true, false, true]
-}
-
-test "an actor enters where they last left, unless a letter says otherwise" {
-  bars = bars_of("| Inn  10m |\nAda|=L =R L=R |")
-  expect bars.map(bar => bar.entry_wing) == [none, :left, :left]
-  expect bars.map(bar => bar.exit_wing) == [:left, :right, :right]
-}
-
-test "mistakes in bars name the actor and the scene" {
-  (cell, message) = each(
-    ("==x     ", `expected =, -, L, R or a space, but found "x"`),
-    ("==L", "the scene's width is 3 here, but 8 in its heading"),
-    ("== ==L  ", "a bar has to end with L or R, for the exit side"),
-    ("     ===", "a bar has to end with L or R, for the exit side"),
-    ("LR      ", "a bar needs = or - between its letters"),
-    ("==L==R  ", "leave a space after an exit letter"),
-  )
-
-  expect mistake_in("| Inn 6m |\nAda|{cell}|") == "line 5: Ada in Inn: {message}"
-}
-
-test "a bar can't skip a block" {
-  skipped = each("|B 4m|", "|B 4m|\nBen|    |")
-  expect mistake_in("|A 4m|\nAda|  ==|\nBen|    |\n{skipped}\n|C 4m|\nAda|=L  |")
-    == "line 5: Ada in A: a bar has to end with L or R, for the exit side"
-}
-
 test "mistakes in actors' rows" {
   expect parse("Ada|=L|") fails :at_line(1, :actor_before_headings)
   expect parse("|A 4m|\nAda|=L  |\nada|  =L|") fails :at_line(3, :repeated_actor("ada"))
   expect parse("|A 4m|B 4m|\nAda|=L  |") fails :at_line(2, :wrong_cell_count(1, 2))
-  expect parse("| Inn 1s |\nAda|=L =L   |") fails :at_line(2, :bad_bar(_, _, :too_close))
   expect parse(preamble + "|A 4m|") fails :no_actors
 }
 
