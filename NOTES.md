@@ -35,3 +35,4 @@
 - A chart with several mistakes is refused for the first, with these details:
   - Within a crew line, `isn't a dresser's name` gives way to any other mistake.
   - A bar that reaches the end of its row has lost its exit only once its actor's next row, a whole block or the end of the chart has failed to carry it on. Headings have no rows only once the next headings or the end of the chart is reached. A mistake that's met before then comes first, so if a bar runs on under a misspelled name, the name is reported. If it runs on into headings with no rows, the bar is reported, since it's higher up.
+  - A missing setting or crew line comes after any mistake that stops the reading. A bar with no exit doesn't stop it, unless more is drawn for that actor.
