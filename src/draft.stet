@@ -23,13 +23,17 @@ pub fn best(needs: [Need], links: [TimedLink], packs: Size) -> Draft {
   sink = entrance_node(needs.size)
   steps = steps_of(needs, links, sink)
   found = flow.cheapest(steps.map(step => step.arc), sink, packs)
-  var draft = Draft { cost: found.cost }
+  var draft = Draft { cost: cost_with_no_packs(needs).plus(found.cost) }
   for path in found.paths {
     first_wearer = needs[need_at(steps[path[0]].arc.to)].actor
     draft.add_route(first_wearer, path.filter_map(at => links[try steps[at].link]))
   }
 
   draft
+}
+
+pub fn cost_with_no_packs(needs: [Need]) -> Cost {
+  Cost { unmiked: needs.size, unmiked_seconds: needs.sum(need => Int(need.exits - need.enters)) }
 }
 
 pub fn Draft.all_links(self) -> List<Link> { @links.flat_map(links => links) }

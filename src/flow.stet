@@ -1,6 +1,9 @@
 // Finds the cheapest paths through a network, no two of which share an arc: a minimum-cost flow, by
 // successive shortest paths. The graph library's costs are u32s, which can't hold four ranked aims.
 
+// A draft's cost counts the appearances that it leaves with no microphone, their seconds, its swaps
+// and its crossings. An arc's or a flow's is what it adds to those, which is negative for a saving.
+//
 // Costs compare field by field, so no saving in a later field makes up for an earlier one.
 pub data Cost { unmiked: Int = 0, unmiked_seconds: Int = 0, swaps: Int = 0, crossings: Int = 0 }
 
@@ -101,7 +104,7 @@ fn split_into_paths(arcs: [Arc], is_used: [Bool], sink: Size) -> List<List<Size>
   paths
 }
 
-fn Cost.plus(self, other: Cost) -> Cost {
+pub fn Cost.plus(self, other: Cost) -> Cost {
   Cost {
     unmiked: @unmiked + other.unmiked,
     unmiked_seconds: @unmiked_seconds + other.unmiked_seconds,

@@ -87,7 +87,7 @@ fn search(
   take to_beat: Draft?,
   effort: Size,
 ) -> Found {
-  var branches: List<Branch> = [Branch { least_cost: Cost { unmiked: -all_needs.size } }]
+  var branches: List<Branch> = [Branch { least_cost: Cost {} }]
   var best = to_beat, effort_left: Int = effort
   while best is none or effort_left > 0 {
     branch = branches.pop() else break

@@ -26,7 +26,7 @@ pub fn Repairer.new(show: Show, crew: Crew, needs: [Need], links: [Link]) -> Rep
 }
 
 pub fn Repairer.first_draft(edit self) -> Draft {
-  found = @fill(Timetable(@show, @crew, @needs), @links, Cost {})
+  found = @fill(Timetable(@show, @crew, @needs), @links, draft.cost_with_no_packs(@needs))
   found else panic("no draft is worse than one that covers nobody")
 }
 

@@ -16,7 +16,7 @@ test "improving a draft keeps it safe, and nearly always covers all that can be 
     fewest = planner.make_plan(show).plan.unmiked().size
     var repairer = Repairer(show, crew, all_needs, links)
     first = repairer.first_draft()
-    if all_needs.size + first.cost.unmiked == fewest { continue }
+    if first.cost.unmiked == fewest { continue }
 
     last = repairer.improve(first, 20_000)
     plan = Plan.checked(show, last.routes) else panic("it broke a rule")
