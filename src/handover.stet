@@ -104,6 +104,12 @@ pub fn Window.is_staffed_by(self, crew: Crew) -> Bool {
   not crew.in_wing(@off_in).is_empty() and not crew.in_wing(@on_in).is_empty()
 }
 
+// The first start for a taker who can't be fitted until `free_at`. It may be after `latest`.
+// The taker's change is at the end of a swap, so the pack can be on its way before they're free.
+pub fn Window.earliest_for_taker(self, free_at: Int, timing: Timing) -> Int {
+  max(@earliest, free_at + timing.change - @length)
+}
+
 pub fn Window.swap_at(self, starts: Seconds) -> Swap {
   require @earliest <= starts <= @latest
 

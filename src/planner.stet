@@ -43,11 +43,11 @@ pub fn make_plan(show: Show, effort: Size = default_effort) -> Outcome {
   all_needs = needs.find(show)
   links = needs.links(show, all_needs)
   ideal = search(show, none, all_needs, links, none, effort)
-  var best = without_needless_delays(ideal.best, all_needs, show)
+  var best = retime_for_own_clashes(ideal.best, all_needs, show)
   var fewest_unmiked = ideal.fewest_unmiked
   if show.crew is some(crew) and shortage.is_short_handed(crew, best.swap_before.values()) {
     found = search_for_crew(show, crew, all_needs, links, effort)
-    best = timetable.without_needless_waits(found.best, show, crew, all_needs)
+    best = timetable.move_up_swaps(found.best, show, crew, all_needs)
     fewest_unmiked = max(fewest_unmiked, found.fewest_unmiked)
   }
 
@@ -132,7 +132,7 @@ fn put_most_promising_last(edit branches: List<Branch>) {
 
 // A branch may delay a fitting for a removal that its final draft doesn't have. So this starts
 // again from the earliest times, and delays only for the draft's own clashes.
-fn without_needless_delays(best: Draft, all_needs: [Need], show: Show) -> Draft {
+fn retime_for_own_clashes(best: Draft, all_needs: [Need], show: Show) -> Draft {
   var branch = Branch { least_cost: best.cost }
   loop {
     candidate = best.retimed(link => {
@@ -149,8 +149,8 @@ fn without_needless_delays(best: Draft, all_needs: [Need], show: Show) -> Draft 
 fn Branch.choose_time(self, link: Link, all_needs: [Need], show: Show) -> TimedLink? {
   window = link.window
   var starts: Int = window.earliest
-  if @fit_from.get((link.to_need, window.on_in)) is some(time) {
-    starts = max(starts, time + show.timing.change - window.length)
+  if @fit_from.get((link.to_need, window.on_in)) is some(free_at) {
+    starts = window.earliest_for_taker(free_at, show.timing)
   }
 
   starts = try shortage.first_start(@rulings, link, starts)

@@ -37,7 +37,7 @@ pub fn Timetable.earliest(self, link: Link) -> TimedLink? {
   var starts: Int = window.earliest
   if @needs[link.to_need].previous is some(previous) and @swap_after[previous] is some(removal) {
     free_at = handover.giver_free_at(removal, window.on_in, @show)
-    starts = max(starts, free_at + @show.timing.change - window.length)
+    starts = window.earliest_for_taker(free_at, @show.timing)
   }
 
   while starts <= window.latest {
@@ -117,7 +117,7 @@ pub fn Timetable.apply_to(self, draft: Draft) -> Draft {
 }
 
 // Moves up the swaps of a draft that fits the crew, until none could start earlier.
-pub fn without_needless_waits(draft: Draft, show: Show, crew: Crew, needs: [Need]) -> Draft {
+pub fn move_up_swaps(draft: Draft, show: Show, crew: Crew, needs: [Need]) -> Draft {
   links = draft.all_links()
   var timetable = Timetable(show, crew, needs)
   timetable.add_all(draft)
