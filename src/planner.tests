@@ -1,5 +1,7 @@
 import ./chart
+import ./draft { TimedLink }
 import ./model { Play, Score }
+import ./plan { Swap }
 
 // A column is a second.
 fn plan_for(packs: Int, rows: [Str], effort: Size = default_effort, crew: Str = "") -> Outcome {
@@ -153,7 +155,7 @@ fn has_clash(play: Play) -> Bool {
   show = chart.parse(play.chart())
   all_needs = needs.find(show)
   timed = needs.links(show, all_needs).map(link => TimedLink { link, starts: link.window.earliest })
-  not find_clashes(draft.best(all_needs, timed, show.packs), all_needs, show).is_empty()
+  not search.find_clashes(draft.best(all_needs, timed, show.packs), all_needs, show).is_empty()
 }
 
 // Few small plays make the search branch, so this looks for the ones that do.
@@ -187,7 +189,8 @@ test "the plan is the best that a crew can carry out" (seed: u32) {
 // A good draft to beat would hide a branch that the search had lost, so this gives it none.
 fn unaided_score(show: Show) -> Score {
   all_needs = needs.find(show)
-  found = search(show, show.crew, all_needs, needs.links(show, all_needs), none, default_effort)
+  links = needs.links(show, all_needs)
+  found = Search { show, needs: all_needs, links, crew_to_fit: show.crew }.run(none, default_effort)
   plan = Plan.checked(show, found.best.routes) else panic("the search broke a rule")
   Outcome { plan, may_cover_more: 0, lost_to_crew: 0 }.score()
 }
