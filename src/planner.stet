@@ -52,9 +52,13 @@ fn search_for_crew(
   staffed = links.filter(link => link.window.is_staffed_by(crew))
   var repairer = Repairer(show, crew, all_needs, staffed)
   with_crew = Search { show, needs: all_needs, links: staffed, crew_to_fit: crew }
-  var found = with_crew.run(repairer.first_draft(), effort / 4)
+
+  // Only the search can show that a draft is the best, but on a full show it seldom finishes, and
+  // more effort hardly raises its bound. Repair covers more for the same effort, so it gets most.
+  search_effort = effort / 4
+  var found = with_crew.run(repairer.first_draft(), search_effort)
   if found.is_cut_short {
-    found.best = repairer.improve(found.best, effort - effort / 4)
+    found.best = repairer.improve(found.best, effort - search_effort)
   }
 
   found

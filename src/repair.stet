@@ -11,6 +11,10 @@ import ./timetable { Timetable }
 // The most swaps that are booked afresh at a time. On musicals, 12 to 32 did about equally well.
 const most_cleared = 16
 
+// Swaps compete for a dresser when their deadlines are within a few swaps' lengths, so those are
+// the ones to try in other orders. On musicals, 0 and 3 did about equally well, and 20 did worse.
+const deadline_blur_in_swaps = 3
+
 pub type Repairer {
   show: read Show,
   crew: read Crew,
@@ -87,6 +91,10 @@ fn Repairer.fill(edit self, take booked: Timetable, take links: List<Link>, limi
 
 // Swaps whose deadlines are close come in a different order each time.
 fn Repairer.roughly_by_urgency(edit self, links: [Link]) -> List<Link> {
-  ranked = links.map(link => (link.window.latest + @rng.between(0, 3 * link.window.length), link))
+  ranked = links.map(link => {
+    blur = @rng.between(0, deadline_blur_in_swaps * link.window.length)
+    (link.window.latest + blur, link)
+  })
+
   ranked.sorted_by(((rank, _)) => rank).map(((_, link)) => link)
 }

@@ -55,6 +55,9 @@ pub fn tightest(draft: Draft, crew: Crew) -> Shortage? {
       extra = going.get(dressers) else continue
       urgent = going[..dressers]
       until = urgent.map(job => job.swap.ends).min() else panic("the wing has a dresser")
+
+      // The shortage begins a second before any of these jobs ends. By then the urgent ones have
+      // all begun, and it still overlaps the extra one, even if that takes no time.
       from = min(extra.swap.ends, until) - 1
       found.push(
         (extra.latest - until, Shortage { wing, from, until, needs: urgent.map(job => job.need) })
@@ -87,13 +90,21 @@ pub fn first_start(rulings: [Ruling], link: Link, earliest: Int) -> Seconds? {
 // The first time, from the swap's own start on, when the ruling lets it start as a need's fitting.
 fn Ruling.next_start(self, need: Size, swap: Swap) -> Int? {
   Shortage { wing, from, until, needs } = @shortage
+
+  // A fitting that's served has to be in that wing, and going from `from` to `until`.
   if needs[..@served].has(need) {
     starts = max(swap.starts, until - (swap.ends - swap.starts))
     return if swap.is_in(wing) and starts <= from { starts } else { none }
   }
 
-  if not swap.is_in(wing) or swap.ends <= from or until <= swap.starts { return swap.starts }
+  is_clear_of_it = not swap.is_in(wing) or swap.ends <= from or until <= swap.starts
+  if is_clear_of_it { return swap.starts }
+
+  // If all of the needs are served, they have every dresser, and any other job has to wait.
   if @served == needs.size { return until }
-  if need == needs[@served] and swap.starts <= from and until <= swap.ends { return from + 1 }
-  swap.starts
+
+  // Otherwise the next need is the one that doesn't have a dresser for all of it. A swap can only
+  // be put off, so it has to miss the first second. The ruling says nothing about any other need.
+  spans_it = swap.starts <= from and until <= swap.ends
+  if need == needs[@served] and spans_it { from + 1 } else { swap.starts }
 }
