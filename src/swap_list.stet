@@ -5,53 +5,51 @@ import ./clock { stopwatch }
 import ./plan { Job, Plan, Swap }
 import ./show { Dresser, Show, Wing }
 
-const headings: List<Text> = ["Start", "Done", "Scene", "Pack", "Job", "First due on"]
-const alignments: [unicode.Align] = [:right, :right, :left, :right]
-const who_column = 4
-const with_column = 5
+table Column   | heading: Str   | alignment: unicode.Align {
+  start        | "Start"        | :right
+  done         | "Done"         | :right
+  scene        | "Scene"        | :left
+  pack         | "Pack"         | :right
+  who          | "Who"          | :left
+  instruction  | "Job"          | :left
+  partner      | "With"         | :left
+  first_due_on | "First due on" | :left
+}
 
 pub fn write(plan: Plan, wing: Wing) -> Text {
-  title = "STAGE {wing.name.upper_ascii()} SWAPS\n"
-  jobs = plan.jobs(wing)
-  if jobs.is_empty() { return title + "None.\n" }
-
-  var rows: List<List<Text>> = [headings]
-  if plan.show.crew is not none { rows[0].insert(who_column, "Who") }
-  for job in jobs {
-    var row = cells(plan.show, job, wing)
-    if job.dresser is some(name) { row.insert(who_column, name) }
-    rows.push(row)
-  }
-
-  title + unicode.format_table(rows, alignments)
+  left_out: List<Column> = if plan.show.crew is none { [:who, :partner] } else { [:partner] }
+  "STAGE {wing.name.upper_ascii()} SWAPS\n" + write_jobs(plan, wing, plan.jobs(wing), left_out)
 }
 
 pub fn write_for(plan: Plan, dresser: Dresser) -> Text {
   title = "Jobs for {dresser.name}, stage {dresser.wing.name}\n"
-  jobs = plan.jobs_of(dresser)
-  if jobs.is_empty() { return title + "None.\n" }
-
-  var rows: List<List<Text>> = [headings]
-  rows[0].insert(with_column, "With")
-  for job in jobs {
-    var row = cells(plan.show, job, dresser.wing)
-    row.insert(with_column, plan.partner(job, dresser.wing) else "")
-    rows.push(row)
-  }
-
-  title + unicode.format_table(rows, alignments)
+  title + write_jobs(plan, dresser.wing, plan.jobs_of(dresser), left_out: [:who])
 }
 
-fn cells(show: Show, job: Job, wing: Wing) -> List<Text> {
+fn write_jobs(plan: Plan, wing: Wing, jobs: [Job], left_out: [Column]) -> Text {
+  if jobs.is_empty() { return "None.\n" }
+
+  columns = Column.all.filter(column => not left_out.has(column))
+  var rows: List<List<Text>> = [columns.map(column => "{column.heading}")]
+  for job in jobs {
+    rows.push(columns.map(column => column.cell(plan, wing, job)))
+  }
+
+  unicode.format_table(rows, columns.map(column => column.alignment))
+}
+
+fn Column.cell(self, plan: Plan, wing: Wing, job: Job) -> Text {
   swap = job.swap
-  [
-    stopwatch(swap.starts),
-    stopwatch(swap.ends),
-    show.scene_at(swap.starts).name,
-    "{job.pack + 1}",
-    instruction(show, swap, wing),
-    first_due_on(show, swap),
-  ]
+  match self {
+    :start => stopwatch(swap.starts)
+    :done => stopwatch(swap.ends)
+    :scene => plan.show.scene_at(swap.starts).name
+    :pack => "{job.pack + 1}"
+    :who => job.dresser else panic("with a crew, every job has a dresser")
+    :instruction => instruction(plan.show, swap, wing)
+    :partner => plan.partner(job, wing) else ""
+    :first_due_on => first_due_on(plan.show, swap)
+  }
 }
 
 fn instruction(show: Show, swap: Swap, wing: Wing) -> Text {
