@@ -1,13 +1,12 @@
 #!/usr/bin/env python3
 """Follows the printed plan as a crew would, on random shows up to the size of a large musical."""
 import math
-import os
 import random
 import re
-import subprocess
 from collections import namedtuple
 
 from pack_chart import check_chart
+from program import run, split_report
 from shows import random_show, scene_at, stopwatch, write_chart
 
 Swap = namedtuple("Swap", "starts ends pack giver taker off_in on_in")
@@ -36,8 +35,8 @@ def seconds(time):
     return sum(int(part) * 60**n for n, part in enumerate(reversed(time.split(":"))))
 
 
-def read_swaps(show, section, wing):
-    heading, *rows = [re.split(r"  +", line.strip()) for line in section.strip().splitlines()]
+def read_swaps(show, swap_list, wing):
+    heading, rows = swap_list
     if show.crew and rows:
         assert heading.pop(4) == "Who"
     dressers = [row.pop(4) for row in rows] if show.crew else None
@@ -225,9 +224,8 @@ def check_against_ideal(show, plan, ideal):
 
 
 def check_plan(show, chart):
-    run = subprocess.run([os.environ["PROGRAM"]], input=chart, capture_output=True, text=True)
-    assert run.stderr == "", run.stderr
-    top, left, right = re.split(r"STAGE \w+ SWAPS\n", run.stdout)
+    code, report = run(chart)
+    top, left, right = split_report(report)
     left, right = read_swaps(show, left, "L"), read_swaps(show, right, "R")
     swaps = left | right
     assert left & right == {swap for swap in swaps if swap.off_in != swap.on_in}
@@ -247,7 +245,7 @@ def check_plan(show, chart):
     check_warning(show, top, unmiked)
     check_summary(show, top, turns, swaps)
     check_chart(show, top, turns, unmiked)
-    assert run.returncode == (1 if unmiked else 0)
+    assert code == (1 if unmiked else 0)
     return Plan(top, swaps, unmiked)
 
 

@@ -1,27 +1,17 @@
 #!/usr/bin/env python3
 """Cuts each dresser's copy out of the full report, and compares it with what --for prints."""
-import os
 import random
 import re
-import subprocess
-from pathlib import Path
 
+from program import MUSICAL, run, split_report
 from shows import random_show, write_chart
 
 COLUMNS = ["Start", "Done", "Scene", "Pack", "Job", "With", "First due on"]
 RIGHT_ALIGNED = {"Start", "Done", "Pack"}
 
 
-def run(chart, *options):
-    command = [os.environ["PROGRAM"], *options]
-    done = subprocess.run(command, input=chart, capture_output=True, text=True)
-    assert done.stderr == "", done.stderr
-    return done.returncode, done.stdout
-
-
-def read_jobs(section):
-    heading, *rows = [re.split(r"  +", line.strip()) for line in section.strip().splitlines()]
-    return [dict(zip(heading, row)) for row in rows]
+def read_jobs(swap_list):
+    return [dict(zip(swap_list.heading, row)) for row in swap_list.rows]
 
 
 def partner(job, far_jobs):
@@ -50,7 +40,7 @@ def write_table(jobs):
 def check_copies(chart):
     """Returns the jobs on all of the copies."""
     code, report = run(chart)
-    top, left, right = re.split(r"STAGE \w+ SWAPS\n", report)
+    top, left, right = split_report(report)
     left, right = read_jobs(left), read_jobs(right)
     warning = re.split(r"\d+ of \d+ packs? in use", top)[0] if code == 1 else ""
     handed_out = []
@@ -81,5 +71,4 @@ for change, cross in [(90, 50), (0, 120), (150, 0), (0, 0)]:
         jobs += check_copies(random_chart(seed, change, cross, *crew))
     assert 20 < sum(job["With"] != "" for job in jobs) < len(jobs) - 20
 
-musical = (Path(__file__).parent.parent / "examples" / "musical.txt").read_text()
-assert len(check_copies(musical)) > 30
+assert len(check_copies(MUSICAL)) > 30

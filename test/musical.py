@@ -2,19 +2,16 @@
 """A full musical with one dresser in each wing gets a good plan, in time, and always the same."""
 import os
 import re
-import subprocess
-from pathlib import Path
 
-CHART = (Path(__file__).parent.parent / "examples" / "musical.txt").read_text()
+from program import MUSICAL, run
 
 
 def plan(packs):
     before = os.times().children_user
-    command = [os.environ["PROGRAM"], "--packs", str(packs)]
-    run = subprocess.run(command, input=CHART, capture_output=True, text=True)
+    code, report = run(MUSICAL, "--packs", str(packs))
     assert os.times().children_user - before < 10
-    assert (run.returncode, run.stderr) == (1, ""), run.stderr
-    return run.stdout
+    assert code == 1
+    return report
 
 
 def unmiked(text):

@@ -1,4 +1,4 @@
-"""Makes random shows and their charts, for audit.py.
+"""Makes random shows and their charts, for any script that needs them.
 
 Times are exact fractions here, so the audit also checks how the program reads and rounds the bars.
 """
