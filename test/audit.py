@@ -7,7 +7,7 @@ from collections import namedtuple
 
 from pack_chart import check_chart
 from program import run, split_report
-from shows import random_show, scene_at, stopwatch, write_chart
+from shows import narrow_heading, random_show, scene_at, stopwatch, wide_heading, write_chart
 
 Swap = namedtuple("Swap", "starts ends pack giver taker off_in on_in")
 Plan = namedtuple("Plan", "top swaps unmiked")
@@ -196,9 +196,9 @@ def check_summary(show, top, turns, swaps):
     assert re.findall(SUMMARY, top) == [(*map(str, counts), *times)]
 
 
-def audit(seed, actors, scenes, packs, change=90, cross=50, crew=None):
+def audit(seed, actors, scenes, packs, change=90, cross=50, crew=None, heading=wide_heading):
     rng = random.Random(seed)
-    show = random_show(rng, actors, scenes, packs, change, cross)
+    show = random_show(rng, actors, scenes, packs, change, cross, heading)
     if crew:
         left, right = crew
         show = show._replace(crew={"L": ["Sam", "Jo", "Kit"][:left], "R": ["Raj", "Pat"][:right]})
@@ -251,6 +251,7 @@ def check_plan(show, chart):
 
 assert sum(audit(seed, actors=12, scenes=12, packs=seed % 13) for seed in range(100)) > 500
 assert audit(0, actors=60, scenes=30, packs=20) > 200
+assert sum(audit(seed, 12, 20, packs=5, heading=narrow_heading) for seed in range(5)) > 25
 
 # Either job may take no time, and a crossing may outlast an appearance.
 for change, cross in [(0, 0), (0, 120), (150, 0), (30, 240)]:

@@ -13,7 +13,7 @@ def check_chart(show, top, turns, unmiked):
         assert len({line.index("|") for line in lines}) == 1, "the rows don't line up"
         (_, *headings, _), (_, *times, _), *body = [line.split("|") for line in lines]
         assert headings == [scene.heading for scene in block]
-        assert times == [stopwatch(scene.starts).ljust(len(scene.heading)) for scene in block]
+        assert times == [start_time(scene) for scene in block]
 
         found = read_rows(body)
         for key, row in rows.items():
@@ -21,6 +21,12 @@ def check_chart(show, top, turns, unmiked):
             if "".join(cells).strip():
                 assert found.pop(key, None) == cells, (key, cells)
         assert not found, found
+
+
+def start_time(scene):
+    """A time that's wider than its scene is left blank."""
+    time, width = stopwatch(scene.starts), len(scene.heading)
+    return (time if len(time) <= width else "").ljust(width)
 
 
 def read_rows(body):

@@ -4,6 +4,7 @@ Times are exact fractions here, so the audit also checks how the program reads a
 """
 from collections import namedtuple
 from fractions import Fraction
+from string import ascii_uppercase
 
 # `times` has the start of each column, and then the end of the show.
 # `crew`, if there is one, has each wing's dressers by its letter.
@@ -12,13 +13,24 @@ Scene = namedtuple("Scene", "name heading starts ends columns")
 Bar = namedtuple("Bar", "enters exits entry exit speaks column drawing")
 
 
-def random_show(rng, actors, scenes, packs, change, cross):
+def wide_heading(rng, number):
+    """Returns a scene's name, its length and its heading."""
+    name, length = f"S{number}", rng.randint(100, 600)
+    return name, length, f"{name} {length}s".ljust(rng.randint(7, 21))
+
+
+def narrow_heading(rng, number):
+    """Such a scene is often too narrow for its start time. There are names for 26."""
+    name, minutes = ascii_uppercase[number], rng.randint(2, 9)
+    return name, minutes * 60, f"{name} {minutes}m".ljust(rng.randint(4, 8))
+
+
+def random_show(rng, actors, scenes, packs, change, cross, random_heading=wide_heading):
     blocks, times = [], [Fraction(0)]
     for number in range(scenes):
         if not blocks or rng.random() < 0.25:
             blocks.append([])
-        name, length = f"S{number}", rng.randint(100, 600)
-        heading = f"{name} {length}s".ljust(rng.randint(7, 21))
+        name, length, heading = random_heading(rng, number)
         starts, first, width = times[-1], len(times) - 1, len(heading)
         columns = slice(first, first + width)
         blocks[-1].append(Scene(name, heading, starts, starts + length, columns))
