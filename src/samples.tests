@@ -1,5 +1,8 @@
 // Charts that several files of tests use.
 
+// It has two dressers in each wing, and README.md shows it.
+pub const harbor: Str = embed "../examples/harbor.txt"
+
 // With one pack, Zoë's first appearance has no microphone. A column is a minute.
 pub const sample = """
   packs: 1

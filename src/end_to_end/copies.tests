@@ -2,22 +2,7 @@
 
 import server/scenarios
 import ../main { all_miked, readme, refusal, run, some_missing }
-import ../samples { one_urgent_swap, overlapping_swaps, sample }
-
-const four_dressers = """
-  packs: 2
-  change: 2m
-  cross: 1m
-  left crew: Sam, Mary Jo
-  right crew: Pat, Raj
-
-  Scene | Harbor 12m | Inn 8m |
-  Ada   |==L         |        |
-  Ben   |===L        |        |
-  Cora  |     L======|===L    |
-  Dev   |       R===R|        |
-  Elif  |            |  R===R |
-  """
+import ../samples { harbor, one_urgent_swap, overlapping_swaps, sample }
 
 test "a dresser's copy has their jobs, and whom they meet when a pack crosses" with scenarios {
   stdout = """
@@ -28,7 +13,7 @@ test "a dresser's copy has their jobs, and whom they meet when a pack crosses" w
 
     """
 
-  expect run("--for Pat", four_dressers) == all_miked(stdout)
+  expect run("--for Pat", harbor) == all_miked(stdout)
   expect readme.contains("```\n{stdout}```\n")
 }
 
@@ -40,7 +25,7 @@ test "a copy names its dresser as the crew line does" with scenarios {
 
     """
 
-  expect run("--for 'mary  JO'", four_dressers) == all_miked(stdout)
+  expect run("--for 'mary  JO'", harbor) == all_miked(stdout)
 }
 
 test "a dresser with no jobs is told so" with scenarios {
@@ -50,7 +35,7 @@ test "a dresser with no jobs is told so" with scenarios {
 
     """
 
-  expect run("--for Raj", four_dressers) == all_miked(stdout)
+  expect run("--for Raj", harbor) == all_miked(stdout)
 }
 
 test "a copy leaves out the others' jobs, and keeps a blank With column" with scenarios {
@@ -171,16 +156,16 @@ test "a copy warns of a search that's cut short, even on a tiny show" with scena
 
 test "a name that isn't in the crew gets no plan, and is shown as it was typed" with scenarios {
   name = each("Ada", "Kim", "kim  LEE", "none", "")
-  expect run("--for '{name}'", four_dressers) == refusal("{name} is not in the crew")
+  expect run("--for '{name}'", harbor) == refusal("{name} is not in the crew")
 }
 
 test "without crew lines, nobody is in the crew" with scenarios {
-  input = four_dressers.replace("left crew: Sam, Mary Jo\nright crew: Pat, Raj\n", "")
+  input = harbor.replace("left crew: Sam, Mary Jo\nright crew: Pat, Raj\n", "")
   expect run("--for Pat", input) == refusal("Pat is not in the crew")
 }
 
 test "a mistake in the chart is reported ahead of a wrong name" with scenarios {
-  input = four_dressers.replace("|==L", "|==X")
+  input = harbor.replace("|==L", "|==X")
   expect run("--for Kim", input)
     == refusal(`line 8: Ada in Harbor: expected =, -, L, R or a space, but found "X"`)
 }

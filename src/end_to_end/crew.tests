@@ -1,8 +1,15 @@
 // Plans for a chart that names its dressers.
 
 import server/scenarios
-import ../main { all_miked, refusal, run, some_missing }
-import ../samples { one_urgent_swap, overlapping_swaps, sample }
+import ../main { all_miked, readme, refusal, run, some_missing }
+import ../samples { harbor, one_urgent_swap, overlapping_swaps, sample }
+
+test "the example with a crew gets the swap lists that README.md shows" with scenarios {
+  ended = run("", harbor)
+  lists = ended.stdout.cut_text("STAGE LEFT").1 else panic("a plan has swap lists")
+  expect ended.exit_code == 0 and readme.contains("```\n{harbor}```\n")
+  expect readme.contains("```\nSTAGE LEFT{lists}```\n")
+}
 
 test "one dresser does the urgent swap first" with scenarios {
   stdout = """
