@@ -16,7 +16,8 @@ type Reader {
   block_index: Map<List<SceneKey>, Size> = Map(),  // a position in `blocks`, by its headings
 }
 
-// A row of headings, the line that it's on and who has a row beneath it.
+// A row of headings, the line that it's on and, until the next block ends, who has a row beneath
+// it.
 type BlockRead { scenes: List<Scene>, line: Int, actor_keys: Set<Text> = Set() }
 
 // If `packs` is given, it takes the place of the chart's own number, which may then be left out.
@@ -95,11 +96,12 @@ fn Reader.read_headings(edit self, line: Int, cells: [Str]) {
 fn Reader.end_block(edit self) {
   if @blocks.size < 2 { return }
 
-  before = @blocks[@blocks.size - 2]
+  // Nothing needs these keys again, and on a large chart they would pile up.
+  keys_before = replace(edit @blocks[@blocks.size - 2].actor_keys, Set())
   ended = @blocks[@blocks.size - 1]
 
   // A bar can't run on through a block that left its actor out.
-  for key in before.actor_keys {
+  for key in keys_before {
     if not ended.actor_keys.has(key) { @rows[key].cut_off() }
   }
 
