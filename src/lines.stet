@@ -17,8 +17,14 @@ pub fn parse(bytes: [u8]) -> Line {
 
   // An editor would show two lines here, and the second mustn't be skipped as part of a comment.
   if text.trim().chars.any(char => is_line_break(char)) { fail Problem.line_break }
-  if could_be_actor_or_comment(text) { fail Problem.doubtful_row }
-  if is_left_out(text) { return :left_out }
+
+  // A row that begins with # could be a comment or an actor. Only a second # or a digit says which.
+  if row_after_hash(text) is some(rest) {
+    if rest.starts_with("#") { return :left_out }
+    if not starts_with_digit(rest) { fail Problem.doubtful_row }
+  } else if is_blank_or_comment(text) {
+    return :left_out
+  }
 
   line = bytes.trim_end().utf8() else fail Problem.not_utf8
   if line.has('\t') { fail Problem.tab }
@@ -34,17 +40,14 @@ fn is_line_break(char: Char) -> Bool {
   char is '\r' | '\u{b}' | '\u{c}' | '\u{85}' | '\u{2028}' | '\u{2029}'
 }
 
-// After a row's #, only a second # or a digit shows which it is.
-fn could_be_actor_or_comment(line: Str) -> Bool {
-  row_after_hash(line)?.chars.first() is some(char) and char != '#' and not unicode.is_digit(char)
-}
-
-fn is_left_out(line: Str) -> Bool {
-  if row_after_hash(line) is some(rest) { return rest.starts_with("#") }
-
-  // Any other comment's # stands alone.
+// A comment's # stands alone.
+fn is_blank_or_comment(line: Str) -> Bool {
   first_word = line.words().first() else return true
   first_word.bytes.all(byte => byte == '#')
+}
+
+fn starts_with_digit(text: Str) -> Bool {
+  text.chars.first() is some(char) and unicode.is_digit(char)
 }
 
 // The rest of a line that begins with # and ends with |.
